@@ -1,0 +1,14 @@
+# Notes
+
+## Open questions
+- **How does a device learn of another's changes without retiring it?** The spec only has joining, which merges ownership too. So a stamp also gives out its `Version`, which is its counts without its portion, and another stamp can `observe` that. Since a version isn't a stamp, every stamp owns something and can record an event.
+- **What does "simplifies its tree when it can" ask for?** It's read in the strongest way: no event could have left a smaller tree of counts.
+
+## Rules that must always hold
+1. Two stamps from a fork never own the same part of the line, and each owns something.
+2. Joining the two stamps from a fork gives back exactly the stamp that was forked.
+3. An event makes a stamp strictly later, and only raises counts in the stamp's own portion.
+4. An event leaves the tree of counts as small as it can be.
+5. A join is refused exactly when the two stamps own some of the same line, and then nothing changes. Otherwise no ownership and no event is lost.
+6. A change is "before" another only if the other's maker had heard of it. Changes that were made unaware of each other are "concurrent".
+7. A stamp that's saved or sent reads back as the same stamp.
