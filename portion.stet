@@ -1,0 +1,128 @@
+// The part of the line that a stamp owns.
+
+must only panic explicitly
+
+import ./line { Point }
+
+pub type Portion = nothing | everything | split(Frozen<Halves>)
+
+// Halves that say the same are never kept apart, so each portion has just one tree.
+pub data Halves { left: Portion, right: Portion }
+  where not (left is :nothing and right is :nothing)
+    and not (left is :everything and right is :everything)
+
+// Whether a point is in the portion. The claims are written in terms of this.
+pub spec fn Portion.owns(self, point: Point) -> Bool {
+  :split(halves) = self else return self is :everything
+  match point {
+    :start => halves.left.owns(:start)
+    :left(inner) => halves.left.owns(inner)
+    :right(inner) => halves.right.owns(inner)
+  }
+}
+
+// Puts two halves side by side, as one piece if they're alike.
+pub fn Portion.of_halves(take left: Portion, take right: Portion) -> Portion {
+  match (left, right) {
+    (:nothing, :nothing) => :nothing
+    (:everything, :everything) => :everything
+    else => :split(Frozen.of(Halves { left, right }))
+  }
+}
+
+// Divides a portion in two, at the first place where its tree branches. If it's all one piece, that
+// piece is cut in half.
+pub fn Portion.divided(self) -> (Portion, Portion) {
+  claim every point: Point { not (result.0.owns(point) and result.1.owns(point)) }
+  claim every point: Point {
+    @owns(point) == (result.0.owns(point) or result.1.owns(point))
+  }
+
+  claim self is :nothing or (result.0 is not :nothing and result.1 is not :nothing)
+
+  match self {
+    :nothing => (:nothing, :nothing)
+    :everything =>
+      (Portion.of_halves(:everything, :nothing), Portion.of_halves(:nothing, :everything))
+    :split(halves) if halves.left is :nothing => {
+      (first, second) = halves.right.divided()
+      (Portion.of_halves(:nothing, first), Portion.of_halves(:nothing, second))
+    }
+    :split(halves) if halves.right is :nothing => {
+      (first, second) = halves.left.divided()
+      (Portion.of_halves(first, :nothing), Portion.of_halves(second, :nothing))
+    }
+    :split(halves) =>
+      (Portion.of_halves(halves.left, :nothing), Portion.of_halves(:nothing, halves.right))
+  }
+}
+
+// Returns all that the two portions own, or none if they overlap.
+pub fn Portion.united(self, other: Portion) -> Portion? {
+  claim (result is none) == any point: Point { @owns(point) and other.owns(point) }
+  claim if result is some(whole) {
+    every point: Point { whole.owns(point) == (@owns(point) or other.owns(point)) }
+  }
+
+  proof owns_by_halves(self)
+  proof owns_by_halves(other)
+  proof owns_a_point(self)
+  proof owns_a_point(other)
+  match (self, other) {
+    (:nothing, _) => other
+    (_, :nothing) => self
+    (:split(ours), :split(theirs)) => {
+      left = try ours.left.united(theirs.left)
+      right = try ours.right.united(theirs.right)
+      Portion.of_halves(left, right)
+    }
+    else => none
+  }
+}
+
+// Names the points of each half as points of the whole, so that the prover tries them.
+pub proof fn owns_by_halves(portion: Portion) {
+  claim if portion is :split(halves) {
+    (every point: Point { halves.left.owns(point) == portion.owns(:left(point)) })
+      and every point: Point { halves.right.owns(point) == portion.owns(:right(point)) }
+  }
+}
+
+pub proof fn owns_a_point(portion: Portion) {
+  claim portion is :nothing or any point: Point { portion.owns(point) }
+
+  owns_by_halves(portion)
+  match portion {
+    :nothing => {}
+    :everything => prove portion.owns(:start)
+    :split(halves) => {
+      owns_a_point(halves.left)
+      owns_a_point(halves.right)
+    }
+  }
+}
+
+// This is why a join restores a forked portion exactly, and not just one that owns the same points.
+pub proof fn has_one_tree(a: Portion, b: Portion) {
+  claim if every point: Point { a.owns(point) == b.owns(point) } { a == b }
+
+  owns_by_halves(a)
+  owns_by_halves(b)
+  prove a.owns(:start) == (a is :everything) or a is :split(_)
+  prove b.owns(:start) == (b is :everything) or b is :split(_)
+  match (a, b) {
+    (:split(ours), :split(theirs)) => {
+      has_one_tree(ours.left, theirs.left)
+      has_one_tree(ours.right, theirs.right)
+    }
+    (:split(ours), _) => {
+      has_one_tree(ours.left, b)
+      has_one_tree(ours.right, b)
+    }
+    (_, :split(theirs)) => {
+      has_one_tree(a, theirs.left)
+      has_one_tree(a, theirs.right)
+    }
+    else => {}
+  }
+}
