@@ -33,6 +33,13 @@ pub spec fn History.depth(self) -> Int {
   if self is :split(halves) { 1 + max(halves.left.depth(), halves.right.depth()) } else { 0 }
 }
 
+// How many times the tree branches, which is one less than its number of pieces.
+pub spec fn History.size(self) -> Int {
+  claim result >= 0
+
+  if self is :split(halves) { 1 + halves.left.size() + halves.right.size() } else { 0 }
+}
+
 // Puts two halves side by side, as one piece if they're alike.
 pub fn History.of_halves(take left: History, take right: History) -> History {
   if left is :flat(a) and right is :flat(b) and a == b { return left }
@@ -46,6 +53,17 @@ pub fn History.left(self) -> read History {
 
 pub fn History.right(self) -> read History {
   if self is :split(halves) { halves.right } else { self }
+}
+
+pub fn History.highest(self) -> Count {
+  claim every point: Point { @count_at(point) <= result }
+  claim any point: Point { @count_at(point) == result }
+
+  proof counts_by_halves(self)
+  match self {
+    :flat(count) => count
+    :split(halves) => max(halves.left.highest(), halves.right.highest())
+  }
 }
 
 // Whether the other history has heard of everything that this one has.

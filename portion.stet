@@ -102,6 +102,20 @@ pub proof fn owns_a_point(portion: Portion) {
   }
 }
 
+pub proof fn leaves_a_point(portion: Portion) {
+  claim portion is :everything or any point: Point { not portion.owns(point) }
+
+  owns_by_halves(portion)
+  match portion {
+    :nothing => prove not portion.owns(:start)
+    :everything => {}
+    :split(halves) => {
+      leaves_a_point(halves.left)
+      leaves_a_point(halves.right)
+    }
+  }
+}
+
 // This is why a join restores a forked portion exactly, and not just one that owns the same points.
 pub proof fn has_one_tree(a: Portion, b: Portion) {
   claim if every point: Point { a.owns(point) == b.owns(point) } { a == b }

@@ -1,0 +1,21 @@
+fn left_half() -> Portion { Portion.of_halves(:everything, :nothing) }
+fn pair(left: Count, right: Count) -> History { History.of_halves(:flat(left), :flat(right)) }
+
+test "what's wholly owned is flattened to its highest count" {
+  expect simplified(:everything, History.of_halves(pair(1, 4), :flat(2))) == :flat(4)
+  expect simplified(left_half(), History.of_halves(pair(1, 4), :flat(2))) == pair(4, 2)
+}
+
+test "an owned piece rises to meet its neighbor, but never falls to" {
+  expect simplified(left_half(), pair(1, 5)) == :flat(5)
+  expect simplified(left_half(), pair(5, 1)) == pair(5, 1)
+}
+
+test "one merger of pieces can lead to the next" {
+  three_quarters = Portion.of_halves(:everything, left_half())
+  expect simplified(three_quarters, History.of_halves(:flat(0), pair(1, 3))) == :flat(3)
+}
+
+test "a piece that's only partly owned doesn't rise" {
+  expect simplified(Portion.of_halves(left_half(), :nothing), pair(1, 5)) == pair(1, 5)
+}
