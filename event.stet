@@ -7,6 +7,17 @@ import ./history { Count, History, counts_by_halves, has_one_tree }
 import ./line { Point }
 import ./portion { Portion, leaves_a_point, owns_by_halves }
 
+// A count is already the largest Int. Only a stamp that was read from outside is likely to have
+// one.
+pub data CountExhausted {}
+
+CountExhausted is Shown {
+  fn text(self) -> Text { "a count in the stamp's portion can't go any higher" }
+}
+
+// A history with one piece raised by 1, and how many branches its tree gained by that.
+type Growth { history: History, added: Int }
+
 // Whether `after` differs from `before` only by higher counts in the portion, if it differs at all.
 pub spec fn only_raises(portion: Portion, before: History, after: History) -> Bool {
   every point: Point {
@@ -18,8 +29,39 @@ pub spec fn only_raises(portion: Portion, before: History, after: History) -> Bo
   }
 }
 
+// Whether an event in the portion could turn `before` into `after`.
+pub spec fn is_event(portion: Portion, before: History, after: History) -> Bool {
+  only_raises(portion, before, after) and after != before
+}
+
+// Whether the portion has a count that can't be raised.
+pub spec fn is_exhausted(portion: Portion, history: History) -> Bool {
+  any point: Point {
+    portion.owns(point) and history.count_at(point) == Int.max_value()
+  }
+}
+
+// Returns the history after one more event.
+pub fn advanced(portion: Portion, history: History) -> History fails CountExhausted {
+  require portion is not :nothing
+
+  claim if fails { is_exhausted(portion, history) }
+  claim if succeeds { is_event(portion, history, result) }
+  claim if succeeds { result.depth() <= max(portion.depth(), history.depth()) }
+  claim if succeeds {
+    every other: History {
+      if is_event(portion, history, other) { result.size() <= other.size() }
+    }
+  }
+
+  simpler = simplified(portion, history)
+  if simpler != history { return simpler }
+  growth = grown(portion, history) else never
+  growth.history
+}
+
 // Raises counts in the portion wherever that lets two pieces become one.
-pub fn simplified(portion: Portion, history: History) -> History {
+fn simplified(portion: Portion, history: History) -> History {
   claim only_raises(portion, history, result)
   claim result.depth() <= history.depth()
   claim every other: History {
@@ -31,18 +73,8 @@ pub fn simplified(portion: Portion, history: History) -> History {
     if only_raises(portion, history, :flat(count)) { result is :flat(level) and level <= count }
   }
 
-  if portion is :nothing {
-    prove every other: History {
-      if only_raises(portion, history, other) { other == history }
-    } by {
-      has_one_tree(history, other)
-    }
-
-    return history
-  }
-
   prove history.count_at(:start) >= 0
-  if history is :flat(_) { return history }
+  if portion is :nothing or history is :flat(_) { return history }
   :split(owned) = portion else return :flat(history.highest())
 
   left = simplified(owned.left, history.left())
@@ -53,6 +85,89 @@ pub fn simplified(portion: Portion, history: History) -> History {
     (:flat(low), :flat(high)) if low < high and owned.left is :everything => right
     (:flat(high), :flat(low)) if low < high and owned.right is :everything => left
     else => History.of_halves(left, right)
+  }
+}
+
+// Whether no event could make the tree smaller.
+spec fn is_simplest(portion: Portion, history: History) -> Bool {
+  every other: History {
+    if only_raises(portion, history, other) { history.size() <= other.size() }
+  }
+}
+
+// Adds 1 to the piece of the portion that needs the fewest new branches, if it has any piece.
+fn grown(portion: Portion, history: History) -> Growth? fails CountExhausted {
+  proved require is_simplest(portion, history)
+
+  claim if fails {
+    is_exhausted(portion, history)
+  } else {
+    (result is none) == (portion is :nothing)
+  }
+
+  claim if succeeds and result is some(growth) {
+    is_event(portion, history, growth.history)
+      and growth.history.depth() <= max(portion.depth(), history.depth())
+      and growth.history.size() <= history.size() + growth.added
+  }
+
+  claim if succeeds {
+    every other: History {
+      if is_event(portion, history, other) {
+        result is some(growth) and history.size() + growth.added <= other.size()
+      }
+    }
+  }
+
+  proof owns_by_halves(portion)
+  proof counts_by_halves(history)
+  if portion is :nothing { return none }
+  :split(owned) = portion else {
+    count = history.highest().checked_add(1) else fail CountExhausted {}
+    return Growth { history: :flat(count), added: 0 }
+  }
+
+  proof halves_are_simplest(portion, history)
+  left = grown(owned.left, history.left())
+  right = grown(owned.right, history.right())
+  var growth = match (left, right) {
+    (some(a), some(b)) if a.added < b.added => a.as_left_of(history.right())
+    (_, some(b)) => b.as_right_of(history.left())
+    (some(a), none) => a.as_left_of(history.right())
+    (none, none) => never
+  }
+
+  if history is :flat(_) { growth.added += 1 }
+  growth
+}
+
+fn Growth.as_left_of(self, right: History) -> Growth {
+  Growth { ..self, history: History.of_halves(@history, right) }
+}
+
+fn Growth.as_right_of(self, left: History) -> Growth {
+  Growth { ..self, history: History.of_halves(left, @history) }
+}
+
+proof fn halves_are_simplest(portion: Portion, history: History) {
+  require is_simplest(portion, history)
+
+  claim if portion is :split(owned) {
+    is_simplest(owned.left, history.left()) and is_simplest(owned.right, history.right())
+  }
+
+  if portion is :split(owned) {
+    prove every other: History {
+      if only_raises(owned.left, history.left(), other) { history.left().size() <= other.size() }
+    } by {
+      prove only_raises(portion, history, History.of_halves(other, history.right()))
+    }
+
+    prove every other: History {
+      if only_raises(owned.right, history.right(), other) { history.right().size() <= other.size() }
+    } by {
+      prove only_raises(portion, history, History.of_halves(history.left(), other))
+    }
   }
 }
 
@@ -68,4 +183,27 @@ proof fn raises_by_halves(portion: Portion, before: History, after: History) {
   owns_by_halves(portion)
   counts_by_halves(before)
   counts_by_halves(after)
+}
+
+proof fn nothing_is_raised(portion: Portion, before: History, after: History) {
+  about only_raises(portion, before, after)
+
+  claim if portion is :nothing and only_raises(portion, before, after) { after == before }
+
+  has_one_tree(before, after)
+}
+
+// When nothing can be simplified, an event is an event in one of the halves, and keeps them apart.
+proof fn event_by_halves(portion: Portion, before: History, after: History) {
+  about is_event(portion, before, after)
+
+  claim if portion is :split(owned)
+      and is_simplest(portion, before)
+      and is_event(portion, before, after) {
+    after is :split(_)
+      and (is_event(owned.left, before.left(), after.left())
+        or is_event(owned.right, before.right(), after.right()))
+  }
+
+  leaves_a_point(portion)
 }

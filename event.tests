@@ -19,3 +19,29 @@ test "one merger of pieces can lead to the next" {
 test "a piece that's only partly owned doesn't rise" {
   expect simplified(Portion.of_halves(left_half(), :nothing), pair(1, 5)) == pair(1, 5)
 }
+
+test "an event that can simplify the tree does nothing more" {
+  expect advanced(left_half(), pair(1, 5)) == :flat(5)
+}
+
+test "otherwise it adds 1, and branches if it has to" {
+  expect advanced(:everything, :flat(7)) == :flat(8)
+  expect advanced(left_half(), :flat(7)) == pair(8, 7)
+  expect advanced(left_half(), pair(8, 7)) == pair(9, 7)
+}
+
+test "it prefers the piece that already has a count of its own" {
+  scattered = Portion.of_halves(left_half(), left_half())
+  expect advanced(scattered, History.of_halves(pair(1, 0), :flat(0)))
+    == History.of_halves(pair(2, 0), :flat(0))
+
+  expect advanced(scattered, History.of_halves(:flat(0), pair(1, 0)))
+    == History.of_halves(:flat(0), pair(2, 0))
+}
+
+test "a count never wraps around" {
+  largest = Int.max_value()
+  expect advanced(left_half(), pair(largest - 1, 0)) == pair(largest, 0)
+  expect advanced(left_half(), pair(largest, 0)) fails CountExhausted {}
+  expect advanced(left_half(), pair(0, largest)) == :flat(largest)
+}

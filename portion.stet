@@ -21,6 +21,13 @@ pub spec fn Portion.owns(self, point: Point) -> Bool {
   }
 }
 
+// How many times the line is halved to reach the smallest piece.
+pub spec fn Portion.depth(self) -> Int {
+  claim result >= 0
+
+  if self is :split(halves) { 1 + max(halves.left.depth(), halves.right.depth()) } else { 0 }
+}
+
 // Puts two halves side by side, as one piece if they're alike.
 pub fn Portion.of_halves(take left: Portion, take right: Portion) -> Portion {
   match (left, right) {
