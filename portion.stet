@@ -71,6 +71,8 @@ pub fn Portion.united(self, other: Portion) -> Portion? {
     every point: Point { whole.owns(point) == (@owns(point) or other.owns(point)) }
   }
 
+  claim if result is some(:nothing) { self is :nothing }
+
   proof owns_by_halves(self)
   proof owns_by_halves(other)
   proof owns_a_point(self)

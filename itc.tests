@@ -1,0 +1,52 @@
+test "all four answers" {
+  var laptop = Stamp.seed()
+  var phone = laptop.fork()
+  expect laptop.compare(phone) == :equal and laptop != phone
+  phone.event()
+  expect laptop.compare(phone) == :before and phone.compare(laptop) == :after
+  laptop.event()
+  expect laptop.compare(phone) == :concurrent and phone.compare(laptop) == :concurrent
+}
+
+test "a join is later than both of two concurrent stamps" {
+  var laptop = Stamp.seed()
+  var phone = laptop.fork()
+  laptop.event()
+  phone.event()
+  earlier = laptop
+  laptop.join(phone)
+  expect laptop.compare(earlier) == :after and laptop.compare(phone) == :after
+}
+
+test "a stamp can't be joined twice, or to its own copy, or to another seed" {
+  var laptop = Stamp.seed()
+  var phone = laptop.fork()
+  _ = laptop.fork()
+  laptop.join(phone)
+  phone.event()
+  earlier = laptop
+  for other in [phone, earlier, Stamp.seed()] {
+    expect laptop.join(other) fails Overlap {}
+    expect laptop == earlier
+  }
+}
+
+test "once everyone has rejoined, an event leaves a single count" {
+  var first = Stamp.seed(), others = List<Stamp>()
+  for events in 1..=5 {
+    var other = first.fork()
+    for _ in 0..events { other.event() }
+    others.push(other)
+  }
+
+  for other in others { first.join(other) }
+  first.event()
+  expect first == Stamp { portion: :everything, history: :flat(5) }
+}
+
+test "an event that's refused changes nothing" {
+  var stamp = Stamp { portion: :everything, history: :flat(Int.max_value()) }
+  earlier = stamp
+  expect stamp.event() fails CountExhausted {}
+  expect stamp == earlier
+}
