@@ -7,6 +7,8 @@
 //     expect laptop.compare(phone) == :before
 //     laptop.event()
 //     expect laptop.compare(phone) == :concurrent
+//     laptop.observe(phone.version())  // The phone sends its news.
+//     expect laptop.compare(phone) == :after
 //     laptop.join(phone)  // The phone retires.
 //
 // The idea is from "Interval Tree Clocks: A Logical Clock for Dynamic Systems", by Almeida, Baquero
@@ -27,7 +29,13 @@ pub type Stamp { portion: Portion, history: History } where portion is not :noth
 
 pub Stamp is Equal
 
-// How the first of two stamps stands to the second.
+// What a stamp had heard of at some moment. It owns nothing, so it's safe to copy, to keep with the
+// data that it describes, and to send to anyone.
+pub type Version { history: History }
+
+pub Version is Equal
+
+// How the first of two stamps or versions stands to the second.
 pub type Order = before | after | equal | concurrent
 
 // Two stamps own some of the same line, so one is a stale copy, or they come from different seeds.
@@ -101,6 +109,33 @@ pub fn Stamp.compare(self, other: Stamp) -> Order {
   claim (result is :after | :equal)
     == every point: Point { @count_at(point) >= other.count_at(point) }
 
+  @version().compare(other.version())
+}
+
+// Returns what this stamp has heard of so far. That takes constant time, as they share one tree.
+pub fn Stamp.version(self) -> Version {
+  claim result.history == @history
+
+  Version { history: @history }
+}
+
+// Hears of all that's in the version, as when a message arrives. Its sender keeps its own stamp.
+pub fn Stamp.observe(edit self, version: Version) {
+  claim @portion == old @portion
+  claim every point: Point {
+    @count_at(point) == max((old self).count_at(point), version.count_at(point))
+  }
+
+  @history = @history.merged(version.history)
+}
+
+// Answers as `Stamp.compare` would have for the stamps that the two versions were taken from.
+pub fn Version.compare(self, other: Version) -> Order {
+  claim (result is :before | :equal)
+    == every point: Point { @count_at(point) <= other.count_at(point) }
+  claim (result is :after | :equal)
+    == every point: Point { @count_at(point) >= other.count_at(point) }
+
   order(@history.is_within(other.history), other.history.is_within(@history))
 }
 
@@ -116,3 +151,5 @@ table order(is_within_other: Bool, includes_other: Bool) -> Order {
 internal spec fn Stamp.owns(self, point: Point) -> Bool { @portion.owns(point) }
 
 internal spec fn Stamp.count_at(self, point: Point) -> Int { @history.count_at(point) }
+
+internal spec fn Version.count_at(self, point: Point) -> Int { @history.count_at(point) }

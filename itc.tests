@@ -50,3 +50,16 @@ test "an event that's refused changes nothing" {
   expect stamp.event() fails CountExhausted {}
   expect stamp == earlier
 }
+
+test "observing brings the news, and both stamps carry on" {
+  var laptop = Stamp.seed()
+  var phone = laptop.fork()
+  phone.event()
+  sent = phone.version()
+  laptop.observe(sent)
+  expect laptop.compare(phone) == :equal and laptop.version() == sent
+  laptop.event()
+  phone.event()
+  expect laptop.compare(phone) == :concurrent
+  expect sent.compare(laptop.version()) == :before and sent.compare(phone.version()) == :before
+}
