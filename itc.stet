@@ -75,6 +75,10 @@ pub fn Stamp.event(edit self) fails CountExhausted {
   claim if fails { self == old self and event.is_exhausted(@portion, @history) }
   claim if succeeds { event.is_event(@portion, old @history, @history) }
 
+  claim if succeeds {
+    any point: Point { @count_at(point) > (old self).count_at(point) }
+  }
+
   // No event could have left a smaller tree.
   claim if succeeds {
     every other: History {
@@ -83,6 +87,7 @@ pub fn Stamp.event(edit self) fails CountExhausted {
   }
 
   @history = event.advanced(@portion, @history)
+  proof history.has_one_tree(old @history, @history)
 }
 
 // Takes over the other stamp's portion, and all that it has heard of. That retires the other stamp,
@@ -153,3 +158,15 @@ internal spec fn Stamp.owns(self, point: Point) -> Bool { @portion.owns(point) }
 internal spec fn Stamp.count_at(self, point: Point) -> Int { @history.count_at(point) }
 
 internal spec fn Version.count_at(self, point: Point) -> Int { @history.count_at(point) }
+
+// Stamps that own the same points and have the same counts are the same value.
+internal proof fn has_one_form(a: Stamp, b: Stamp) {
+  claim if every point: Point {
+    a.owns(point) == b.owns(point) and a.count_at(point) == b.count_at(point)
+  } {
+    a == b
+  }
+
+  portion.has_one_tree(a.portion, b.portion)
+  history.has_one_tree(a.history, b.history)
+}
