@@ -18,9 +18,11 @@ pub module
 
 must only panic explicitly
 
+import scan
 import ./event
 import ./history { History }
 import ./line { Point }
+import ./notation
 import ./portion { Portion }
 
 // One participant's clock: the portion of the line that it owns, and all that it has heard of.
@@ -46,6 +48,7 @@ Overlap is Shown {
 }
 
 pub type CountExhausted = event.CountExhausted
+pub type ParseError = scan.ParseError
 
 // Returns the first stamp, which owns the whole line and has heard of nothing. All the stamps that
 // will ever be compared have to descend from one seed.
@@ -149,6 +152,60 @@ table order(is_within_other: Bool, includes_other: Bool) -> Order {
   true  | false => :before
   false | true  => :after
   false | false => :concurrent
+}
+
+// A stamp is written as its portion and its counts, as in "(1,0):(3,2)", and a version as its
+// counts alone. JSON, bytes and other formats hold them as that text.
+pub Stamp is Shown, FromText {
+  misfit = "must be a stamp, such as (1,0):(3,2)"
+
+  fn text(self) -> Text {
+    var out = ""
+    notation.write_portion(edit out, @portion)
+    out.push(':')
+    notation.write_history(edit out, @history)
+    out
+  }
+
+  fn read(text: Str) -> Stamp? {
+    Stamp.parse(text) catch _ { return none }
+  }
+}
+
+pub Version is Shown, FromText {
+  misfit = "must be a version, such as (3,2)"
+
+  fn text(self) -> Text {
+    var out = ""
+    notation.write_history(edit out, @history)
+    out
+  }
+
+  fn read(text: Str) -> Version? {
+    Version.parse(text) catch _ { return none }
+  }
+}
+
+// Reads what "{stamp}" wrote.
+pub fn Stamp.parse(text: Str) -> Stamp fails ParseError {
+  var input = scan.new(text)
+  owned = notation.read_portion(edit input)
+  if owned is :nothing {
+    fail input.error_at(0, "a stamp has to own some of the line")
+  }
+
+  input.expect_token(":")
+  counts = notation.read_history(edit input)
+  input.expect_end()
+  Stamp { portion: owned, history: counts }
+}
+
+// Reads what "{version}" wrote.
+pub fn Version.parse(text: Str) -> Version fails ParseError {
+  var input = scan.new(text)
+  counts = notation.read_history(edit input)
+  input.expect_end()
+  Version { history: counts }
 }
 
 // The claims above are written in terms of these.

@@ -75,6 +75,7 @@ fn check_run(steps: [Step]) {
       expect actor.stamp.compare(other.stamp) == causal_order(actor.heard, other.heard)
     }
 
+    expect Stamp.parse("{actor.stamp}") == actor.stamp
     latest = actor.message()
     for earlier in world.past {
       expect earlier.version.compare(latest.version) == causal_order(earlier.heard, latest.heard)

@@ -1,0 +1,64 @@
+import bytes { Bytes }
+import itc { ParseError, Stamp, Version }
+import json { Json }
+
+test "stamps are written as their two trees" {
+  var laptop = Stamp.seed()
+  expect "{laptop}" == "1:0"
+  var phone = laptop.fork()
+  phone.event()
+  expect "{laptop}" == "(1,0):0" and "{phone}" == "(0,1):(0,1)" and "{phone.version()}" == "(0,1)"
+}
+
+test "any stamp or version reads back" (stamp: Stamp) {
+  expect Stamp.parse("{stamp}") == stamp
+  expect Version.parse("{stamp.version()}") == stamp.version()
+}
+
+test "the largest count reads back" {
+  text = "(1,(0,1)):(9223372036854775807,(0,12))"
+  expect "{Stamp.parse(text)}" == text
+}
+
+test "spaces, and halves that are alike, are accepted and tidied" {
+  expect "{Stamp.parse(" ((1, 1), (0, 0)) : ((2, 2), 02)\n")}" == "(1,0):2"
+}
+
+fn complaint(text: Str) -> Text {
+  _ = Stamp.parse(text) catch e { return "{e.offset}: {e.message}" }
+  "accepted"
+}
+
+test complaint {
+  ""                      => "0: expected 0, 1 or ("
+  "2:0"                   => "0: expected 0, 1 or ("
+  "0:5"                   => "0: a stamp has to own some of the line"
+  "(0,0):5"               => "0: a stamp has to own some of the line"
+  "1:"                    => "2: expected a count or ("
+  "1:-1"                  => "2: expected a count or ("
+  "1:9223372036854775808" => "2: the count is too large"
+}
+
+test "text that's cut short, or has more after it, is refused" {
+  for text in ["1", "10:0", "(1,0:0", "1:(1,0", "1:(1)", "1:(0,1,0)", "1:0 1", "1:0:0"] {
+    expect Stamp.parse(text) fails ParseError { .. }
+  }
+
+  expect Version.parse("1:0") fails ParseError { .. }
+}
+
+test "a flood of parentheses is refused, and doesn't overflow the stack" {
+  flood = "(".repeat(1_000_000)
+  expect complaint(flood) == "50001: the tree is more than 50000 levels deep"
+  expect complaint("1:{flood}") == "50003: the tree is more than 50000 levels deep"
+}
+
+data Saved is Json, Bytes { clock: Stamp, edited: Version }
+
+test "stamps and versions can be fields of what's saved" {
+  saved = Saved { clock: Stamp.parse("(1,0):(3,2)"), edited: Version.parse("2") }
+  expect json.encode(saved) == `{"clock":"(1,0):(3,2)","edited":"2"}`
+  expect json.try_decode<Saved>(json.encode(saved)) == saved
+  expect bytes.try_decode<Saved>(bytes.encode(saved)) == saved
+  expect json.try_decode<Saved>(`{"clock":"0:1","edited":"2"}`) is none
+}
