@@ -83,6 +83,7 @@ pub fn History.merged(self, other: History) -> History {
     result.count_at(point) == max(@count_at(point), other.count_at(point))
   }
 
+  claim result.depth() <= max(@depth(), other.depth())
   decreases @depth() + other.depth()
 
   if self is :flat(ours) and other is :flat(theirs) { return :flat(max(ours, theirs)) }

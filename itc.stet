@@ -21,19 +21,22 @@ must only panic explicitly
 import scan
 import ./event
 import ./history { History }
-import ./line { Point }
+import ./line { Point, max_levels }
 import ./notation
 import ./portion { Portion }
 
 // One participant's clock: the portion of the line that it owns, and all that it has heard of.
 // A copy of a stamp owns the same portion, so only one of the copies may go on being used.
 pub type Stamp { portion: Portion, history: History } where portion is not :nothing
+  // No stamp is too deep to be read back.
+  claim @portion.depth() <= max_levels and @history.depth() <= max_levels
 
 pub Stamp is Equal
 
 // What a stamp had heard of at some moment. It owns nothing, so it's safe to copy, to keep with the
 // data that it describes, and to send to anyone.
 pub type Version { history: History }
+  claim @history.depth() <= max_levels
 
 pub Version is Equal
 
@@ -45,6 +48,15 @@ pub data Overlap {}
 
 Overlap is Shown {
   fn text(self) -> Text { "the stamps can't be joined, since their portions overlap" }
+}
+
+// A stamp's portion is one piece that has already been halved 50,000 times.
+pub data TooSmallToFork {}
+
+TooSmallToFork is Shown {
+  fn text(self) -> Text {
+    "the stamp's portion can't be halved more than {max_levels} times"
+  }
 }
 
 pub type CountExhausted = event.CountExhausted
@@ -59,15 +71,18 @@ pub fn Stamp.seed() -> Stamp {
 }
 
 // Gives part of this stamp's portion to a new stamp, which has heard of the same events.
-pub fn Stamp.fork(edit self) -> Stamp {
-  claim every point: Point {
-    not (@owns(point) and result.owns(point))
-      and (old self).owns(point) == (@owns(point) or result.owns(point))
+pub fn Stamp.fork(edit self) -> Stamp fails TooSmallToFork {
+  claim if fails { self == old self and @portion.depth() == 50_000 }
+  claim if succeeds { @history == old @history and result.history == old @history }
+  claim if succeeds {
+    every point: Point {
+      not (@owns(point) and result.owns(point))
+        and (old self).owns(point) == (@owns(point) or result.owns(point))
+    }
   }
 
-  claim @history == old @history and result.history == old @history
-
   (kept, given) = @portion.divided()
+  if kept.is_deeper_than(max_levels) or given.is_deeper_than(max_levels) { fail TooSmallToFork {} }
   @portion = kept
   Stamp { portion: given, history: @history }
 }

@@ -63,3 +63,17 @@ test "observing brings the news, and both stamps carry on" {
   expect laptop.compare(phone) == :concurrent
   expect sent.compare(laptop.version()) == :before and sent.compare(phone.version()) == :before
 }
+
+test "a fork is refused only where its stamps would be too deep to read back" {
+  var stamp = Stamp.parse("(".repeat(49_999) + "1" + ",0)".repeat(49_999) + ":0")
+  other = stamp.fork()
+  stamp.event()
+  expect Stamp.parse("{stamp}") == stamp
+
+  earlier = stamp
+  expect stamp.fork() fails TooSmallToFork {}
+  expect stamp == earlier
+
+  stamp.join(other)
+  expect stamp.fork() succeeds
+}

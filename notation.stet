@@ -4,11 +4,8 @@ must only panic explicitly
 
 import scan { Scanner }
 import ./history { Count, History }
+import ./line { max_levels }
 import ./portion { Portion }
-
-// Every operation recurses over its trees, so a peer mustn't be able to send one that overflows the
-// stack. A program's stack holds over twice this many levels, and a fork adds one at most.
-pub const max_levels = 50_000
 
 const digits = ascii_set("0123456789")
 
@@ -41,6 +38,7 @@ pub fn write_history(edit out: Text, history: History) {
 
 // Like `read_history`, this accepts halves that are alike, such as "(1,1)", and makes them one.
 pub fn read_portion(edit input: Scanner, levels: Size = max_levels) -> Portion {
+  claim if succeeds { result.depth() <= levels }
   decreases levels
 
   if input.eat_token("0") { return :nothing }
@@ -57,6 +55,7 @@ pub fn read_portion(edit input: Scanner, levels: Size = max_levels) -> Portion {
 }
 
 pub fn read_history(edit input: Scanner, levels: Size = max_levels) -> History {
+  claim if succeeds { result.depth() <= levels }
   decreases levels
 
   if not input.eat_token("(") { return :flat(read_count(edit input)) }

@@ -37,6 +37,13 @@ pub fn Portion.of_halves(take left: Portion, take right: Portion) -> Portion {
   }
 }
 
+pub fn Portion.is_deeper_than(self, levels: Size) -> Bool {
+  claim result == (@depth() > levels)
+
+  :split(halves) = self else return false
+  levels == 0 or halves.left.is_deeper_than(levels - 1) or halves.right.is_deeper_than(levels - 1)
+}
+
 // Divides a portion in two, at the first place where its tree branches. If it's all one piece, that
 // piece is cut in half.
 pub fn Portion.divided(self) -> (Portion, Portion) {
@@ -46,6 +53,7 @@ pub fn Portion.divided(self) -> (Portion, Portion) {
   }
 
   claim self is :nothing or (result.0 is not :nothing and result.1 is not :nothing)
+  claim max(result.0.depth(), result.1.depth()) <= @depth() + 1
 
   match self {
     :nothing => (:nothing, :nothing)
@@ -72,6 +80,7 @@ pub fn Portion.united(self, other: Portion) -> Portion? {
   }
 
   claim if result is some(:nothing) { self is :nothing }
+  claim if result is some(whole) { whole.depth() <= max(@depth(), other.depth()) }
 
   proof owns_by_halves(self)
   proof owns_by_halves(other)

@@ -9,7 +9,7 @@ pub fn join_undoes_fork(original: Stamp) -> Bool {
   claim succeeds and result
 
   var parent = copy original
-  child = parent.fork()
+  child = parent.fork() catch _ { return parent == original }
   var parent_stays = copy parent, child_stays = copy child
   parent_stays.join(child)
   child_stays.join(parent)
