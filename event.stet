@@ -73,7 +73,6 @@ fn simplified(portion: Portion, history: History) -> History {
     if only_raises(portion, history, :flat(count)) { result is :flat(level) and level <= count }
   }
 
-  prove history.count_at(:start) >= 0
   if portion is :nothing or history is :flat(_) { return history }
   :split(owned) = portion else return :flat(history.highest())
 
@@ -180,7 +179,6 @@ proof fn raises_by_halves(portion: Portion, before: History, after: History) {
         and only_raises(owned.right, before.right(), after.right()))
   }
 
-  owns_by_halves(portion)
   counts_by_halves(before)
   counts_by_halves(after)
 }

@@ -72,7 +72,6 @@ pub fn History.is_within(self, other: History) -> Bool {
   decreases @depth() + other.depth()
 
   proof counts_by_halves(self)
-  proof counts_by_halves(other)
   if self is :flat(ours) and other is :flat(theirs) { return ours <= theirs }
   @left().is_within(other.left()) and @right().is_within(other.right())
 }
@@ -109,7 +108,6 @@ pub proof fn has_one_tree(a: History, b: History) {
   decreases a.depth() + b.depth()
 
   counts_by_halves(a)
-  counts_by_halves(b)
   if a is :split(_) or b is :split(_) {
     has_one_tree(a.left(), b.left())
     has_one_tree(a.right(), b.right())

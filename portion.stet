@@ -83,7 +83,6 @@ pub fn Portion.united(self, other: Portion) -> Portion? {
   claim if result is some(whole) { whole.depth() <= max(@depth(), other.depth()) }
 
   proof owns_by_halves(self)
-  proof owns_by_halves(other)
   proof owns_a_point(self)
   proof owns_a_point(other)
   match (self, other) {
@@ -140,8 +139,6 @@ pub proof fn has_one_tree(a: Portion, b: Portion) {
 
   owns_by_halves(a)
   owns_by_halves(b)
-  prove a.owns(:start) == (a is :everything) or a is :split(_)
-  prove b.owns(:start) == (b is :everything) or b is :split(_)
   match (a, b) {
     (:split(ours), :split(theirs)) => {
       has_one_tree(ours.left, theirs.left)
