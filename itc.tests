@@ -77,3 +77,9 @@ test "a fork is refused only where its stamps would be too deep to read back" {
   stamp.join(other)
   expect stamp.fork() succeeds
 }
+
+test "refusals say what went wrong" {
+  expect "{Overlap {}}" == "the stamps can't be joined, since their portions overlap"
+  expect "{TooSmallToFork {}}" == "the stamp's portion can't be halved more than 50000 times"
+  expect "{CountExhausted {}}" == "a count in the stamp's portion can't go any higher"
+}

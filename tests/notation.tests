@@ -62,3 +62,7 @@ test "stamps and versions can be fields of what's saved" {
   expect bytes.try_decode<Saved>(bytes.encode(saved)) == saved
   expect json.try_decode<Saved>(`{"clock":"0:1","edited":"2"}`) is none
 }
+
+test "a saved version that's damaged is refused" {
+  expect json.try_decode<Saved>(`{"clock":"1:2","edited":"(2,"}`) is none
+}
