@@ -3,6 +3,7 @@
 ## Open questions
 - **How does a device learn of another's changes without retiring it?** The spec only has joining, which merges ownership too. So a stamp also gives out its `Version`, which is its counts without its portion, and another stamp can `observe` that. Since a version isn't a stamp, every stamp owns something and can record an event.
 - **What does "simplifies its tree when it can" ask for?** It's read in the strongest way: no event could have left a smaller tree of counts.
+- **Is a limit on depth acceptable?** The spec gives none, but the operations recurse, and a peer's stamp mustn't overflow the stack. Trees stop at 50,000 levels, and `fork` has the same limit as `parse`, so that whatever is made can be read back.
 
 ## Rules that must always hold
 1. Two stamps from a fork never own the same part of the line, and each owns something.
@@ -12,3 +13,9 @@
 5. A join is refused exactly when the two stamps own some of the same line, and then nothing changes. Otherwise no ownership and no event is lost.
 6. A change is "before" another only if the other's maker had heard of it. Changes that were made unaware of each other are "concurrent".
 7. A stamp that's saved or sent reads back as the same stamp.
+
+## Other rules
+- The stamp that's forked keeps the left part of its portion, and the new one gets the right.
+- A count isn't a number of events. An event may raise counts by more than 1, if that makes the tree smaller.
+- Forking, joining and observing aren't events. A fork is `:equal` to its parent.
+- `parse` accepts spaces around tokens, leading zeros in counts, and halves that are alike, such as `(2,2)`, and tidies them. It refuses a stamp that owns nothing.
