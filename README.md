@@ -64,7 +64,8 @@ These hold for all stamps, in every call that returns or fails.
 - A comparison gives the answer that comparing the counts at every point would.
 - Events on both sides of a fork are concurrent.
 - Among any number of stamps that come from one seed and aren't reused, any can retire into any other, and a new event is never before or equal to another stamp, or to a version that was sent earlier (proved.stet).
-- Forks and events fail only at the limits above, no stamp or version is ever over 50,000 levels deep, and a failure changes nothing.
+- A fork is refused exactly when the portion is one piece that's 50,000 levels deep, and then no way of sharing it out would have fit.
+- An event fails only if a count in its portion is at the limit, no stamp or version is ever over 50,000 levels deep, and a failure changes nothing.
 
 ## What's only tested
 - That comparisons agree in full with real causality. Random runs of forks, events, joins and late messages are checked against the set of events that each device has heard of.

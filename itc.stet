@@ -72,7 +72,18 @@ pub fn Stamp.seed() -> Stamp {
 
 // Gives part of this stamp's portion to a new stamp, which has heard of the same events.
 pub fn Stamp.fork(edit self) -> Stamp fails TooSmallToFork {
-  claim if fails { self == old self and @portion.depth() == 50_000 }
+  claim fails == (old @portion.pieces() == 1 and old @portion.depth() == 50_000)
+  claim if fails { self == old self }
+
+  // It's only refused if every way of sharing out the portion would make a stamp too deep.
+  claim if fails {
+    every a: Portion {
+      every b: Portion {
+        if @portion.is_shared_by(a, b) { max(a.depth(), b.depth()) > 50_000 }
+      }
+    }
+  }
+
   claim if succeeds { @history == old @history and result.history == old @history }
   claim if succeeds {
     every point: Point {

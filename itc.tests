@@ -64,8 +64,10 @@ test "observing brings the news, and both stamps carry on" {
   expect sent.compare(laptop.version()) == :before and sent.compare(phone.version()) == :before
 }
 
+fn one_piece(levels: Size) -> Text { "(".repeat(levels) + "1" + ",0)".repeat(levels) }
+
 test "a fork is refused only where its stamps would be too deep to read back" {
-  var stamp = Stamp.parse("(".repeat(49_999) + "1" + ",0)".repeat(49_999) + ":0")
+  var stamp = Stamp.parse(one_piece(49_999) + ":0")
   other = stamp.fork()
   stamp.event()
   expect Stamp.parse("{stamp}") == stamp
@@ -76,6 +78,19 @@ test "a fork is refused only where its stamps would be too deep to read back" {
 
   stamp.join(other)
   expect stamp.fork() succeeds
+}
+
+test "the deepest stamp can still be forked if it has two pieces to share out" {
+  // The pieces part at the first level, or at the last one that they can.
+  (above, pieces) = each((0, "(" + one_piece(49_999) + ",1)"), (49_998, "((1,0),(0,1))"))
+  original = Stamp.parse("(".repeat(above) + pieces + ",0)".repeat(above) + ":0")
+  expect original.portion.is_deeper_than(49_999)
+
+  var parent = copy original
+  child = parent.fork()
+  expect Stamp.parse("{parent}") == parent and Stamp.parse("{child}") == child
+  parent.join(child)
+  expect parent == original
 }
 
 test "refusals say what went wrong" {

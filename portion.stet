@@ -28,6 +28,24 @@ pub spec fn Portion.depth(self) -> Int {
   if self is :split(halves) { 1 + max(halves.left.depth(), halves.right.depth()) } else { 0 }
 }
 
+// How many pieces of the line the portion has.
+pub spec fn Portion.pieces(self) -> Int {
+  claim result >= 0 and (result == 0) == (self is :nothing)
+
+  match self {
+    :nothing => 0
+    :everything => 1
+    :split(halves) => halves.left.pieces() + halves.right.pieces()
+  }
+}
+
+// Whether two portions each own some of this one, and have each of its points just once.
+pub spec fn Portion.is_shared_by(self, a: Portion, b: Portion) -> Bool {
+  a is not :nothing and b is not :nothing and every point: Point {
+    not (a.owns(point) and b.owns(point)) and @owns(point) == (a.owns(point) or b.owns(point))
+  }
+}
+
 // Puts two halves side by side, as one piece if they're alike.
 pub fn Portion.of_halves(take left: Portion, take right: Portion) -> Portion {
   match (left, right) {
@@ -53,7 +71,7 @@ pub fn Portion.divided(self) -> (Portion, Portion) {
   }
 
   claim self is :nothing or (result.0 is not :nothing and result.1 is not :nothing)
-  claim max(result.0.depth(), result.1.depth()) <= @depth() + 1
+  claim max(result.0.depth(), result.1.depth()) == @depth() + if @pieces() == 1 { 1 } else { 0 }
 
   match self {
     :nothing => (:nothing, :nothing)
@@ -131,6 +149,34 @@ pub proof fn leaves_a_point(portion: Portion) {
       leaves_a_point(halves.right)
     }
   }
+}
+
+// Any smaller part of a single piece is deeper than that piece.
+proof fn part_of_a_piece_is_deeper(piece: Portion, part: Portion) {
+  claim if piece.pieces() == 1 and part is not :nothing and part != piece and every point: Point {
+    if part.owns(point) { piece.owns(point) }
+  } {
+    part.depth() > piece.depth()
+  }
+
+  owns_by_halves(piece)
+  owns_by_halves(part)
+  leaves_a_point(piece)
+  if piece is :split(ours) and part is :split(theirs) {
+    owns_a_point(theirs.left)
+    owns_a_point(theirs.right)
+    part_of_a_piece_is_deeper(ours.left, theirs.left)
+    part_of_a_piece_is_deeper(ours.right, theirs.right)
+  }
+}
+
+proof fn sharing_a_piece_is_deeper(piece: Portion, a: Portion, b: Portion) {
+  about piece.is_shared_by(a, b)
+
+  claim if piece.pieces() == 1 and piece.is_shared_by(a, b) { a.depth() > piece.depth() }
+
+  owns_a_point(b)
+  part_of_a_piece_is_deeper(piece, a)
 }
 
 // This is why a join restores a forked portion exactly, and not just one that owns the same points.
