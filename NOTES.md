@@ -11,7 +11,7 @@
 3. An event makes a stamp strictly later, and only raises counts in the stamp's own portion.
 4. An event leaves the tree of counts as small as it can be.
 5. A join is refused exactly when the two stamps own some of the same line, and then nothing changes. Otherwise no ownership and no event is lost.
-6. A change is "before" another only if the other's maker had heard of it. Changes that were made unaware of each other are "concurrent".
+6. A change is "before" or "equal" to another exactly when the other's maker had heard of all its events. Changes that were made unaware of each other are "concurrent".
 7. A stamp that's saved or sent reads back as the same stamp.
 
 ## Other rules

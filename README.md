@@ -63,12 +63,14 @@ These hold for all stamps, in every call that returns or fails.
 - A join is refused exactly when the portions overlap. Otherwise it owns both, and has the higher count at every point. Observing a version also keeps the higher count, and changes no ownership.
 - A comparison gives the answer that comparing the counts at every point would.
 - Events on both sides of a fork are concurrent.
-- Among any number of stamps that come from one seed and aren't reused, any can retire into any other, and a new event is never before or equal to another stamp, or to a version that was sent earlier (proved.stet).
+- Among any number of stamps that come from one seed and aren't reused, with messages that may be lost, late or repeated (proved.stet):
+  - Comparisons agree in full with real causality. A stamp or version is before or equal to another exactly when the other's maker had heard of all its events, so throwing away old news never loses a change.
+  - A new event is never before or equal to another stamp, or to a version that was sent earlier.
+  - Any stamp can retire into any other.
 - A fork is refused exactly when the portion is one piece that's 50,000 levels deep, and then no way of sharing it out would have fit.
 - An event fails only if a count in its portion is at the limit, no stamp or version is ever over 50,000 levels deep, and a failure changes nothing.
 
 ## What's only tested
-- That comparisons agree in full with real causality. Random runs of forks, events, joins and late messages are checked against the set of events that each device has heard of.
 - That text, JSON and bytes read back as what was written, and that malformed text is refused.
 - That the deepest trees fit on the stack (test/largest.stet).
 

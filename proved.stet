@@ -1,7 +1,7 @@
 // Laws about several calls. This file has no "pub module" line, so the package's users can't import
 // it.
 
-import ./itc { Stamp, Version }
+import ./itc { Order, Stamp, Version }
 import ./line { Point }
 
 // Joining a fork restores the original exactly, whichever of the two retires.
@@ -37,17 +37,36 @@ pub fn separate_events_are_concurrent(original: Stamp) -> Bool {
   parent.compare(child) == :concurrent
 }
 
+// One event, as its maker's version just before it and just after.
+type Change { before: Version, after: Version }
+  claim is_within(@before, @after)
+  claim any point: Point { @raised(point) }
+
+spec fn Change.raised(self, point: Point) -> Bool {
+  @after.count_at(point) > @before.count_at(point)
+}
+
+// `heard` is the definition of causality: the events that have reached a participant, each named by
+// its position in the network's `changes`. The stamps never see it.
+type Participant { stamp: Stamp, heard: Set<Int> }
+type Message { version: Version, heard: Set<Int> }
+
 // Every stamp that's in use, and every version that was ever given out. Its methods are all that
 // participants can do if they start from one seed and never reuse a stamp.
-pub type Network { stamps: List<Stamp>, versions: List<Version> }
-  claim every i, a in @stamps {
-    every j, b in @stamps { i == j or are_apart(a, b) }
+pub type Network { participants: List<Participant>, messages: List<Message>, changes: List<Change> }
+  claim every i, a in @participants {
+    every j, b in @participants { i == j or are_apart(a.stamp, b.stamp) }
   }
-  claim every owner in @stamps {
-    every other in @stamps { leads(owner, other.version()) }
+  claim every owner in @participants {
+    every other in @participants { leads(owner.stamp, other.stamp.version()) }
   }
-  claim every owner in @stamps {
-    every version in @versions { leads(owner, version) }
+  claim every owner in @participants {
+    every message in @messages { leads(owner.stamp, message.version) }
+  }
+  claim every each in @participants { stands_for(each.stamp.version(), each.heard, @changes) }
+  claim every each in @messages { stands_for(each.version, each.heard, @changes) }
+  claim every owner in @participants {
+    every id, change in @changes { owner.heard.has(id) or is_elsewhere(change, owner.stamp) }
   }
 
 spec fn are_apart(a: Stamp, b: Stamp) -> Bool {
@@ -61,50 +80,146 @@ spec fn leads(owner: Stamp, version: Version) -> Bool {
   }
 }
 
-pub fn Network.new() -> Network { Network { stamps: [Stamp.seed()], versions: [] } }
+spec fn is_within(a: Version, b: Version) -> Bool {
+  every point: Point { a.count_at(point) <= b.count_at(point) }
+}
+
+// Whether the change raised nothing that the stamp owns, so no event of the stamp's can mimic it.
+spec fn is_elsewhere(change: Change, stamp: Stamp) -> Bool {
+  every point: Point { not (change.raised(point) and stamp.owns(point)) }
+}
+
+// Whether the version has all of each change that was heard of, and no trace of any other.
+spec fn shows_just(version: Version, heard: Set<Int>, changes: [Change]) -> Bool {
+  every id, change in changes {
+    if heard.has(id) { is_within(change.after, version) } else { has_no_trace(version, change) }
+  }
+}
+
+spec fn has_no_trace(version: Version, change: Change) -> Bool {
+  every point: Point {
+    if change.raised(point) { version.count_at(point) <= change.before.count_at(point) }
+  }
+}
+
+// Whether each of the version's counts comes from a change that was heard of.
+spec fn is_explained(version: Version, heard: Set<Int>, changes: [Change]) -> Bool {
+  every point: Point {
+    version.count_at(point) == 0 or any id, change in changes {
+      heard.has(id) and change.after.count_at(point) == version.count_at(point)
+    }
+  }
+}
+
+// Whether the version's counts are those of exactly the events in `heard`.
+spec fn stands_for(version: Version, heard: Set<Int>, changes: [Change]) -> Bool {
+  (every id in heard { 0 <= id < changes.size })
+    and shows_just(version, heard, changes)
+    and is_explained(version, heard, changes)
+}
+
+pub fn Network.new() -> Network {
+  Network {
+    participants: [Participant { stamp: Stamp.seed(), heard: Set() }],
+    messages: [],
+    changes: [],
+  }
+}
 
 pub fn Network.fork(edit self, who: Size) {
-  require who < @stamps.size
+  require who < @participants.size
 
-  child = @stamps[who].fork()
-  @stamps.push(child)
+  stamp = @participants[who].stamp.fork()
+  @participants.push(Participant { stamp, heard: @participants[who].heard })
 }
 
 pub fn Network.send(edit self, who: Size) {
-  require who < @stamps.size
+  require who < @participants.size
 
-  @versions.push(@stamps[who].version())
+  sender = @participants[who]
+  @messages.push(Message { version: sender.stamp.version(), heard: sender.heard })
 }
 
 pub fn Network.receive(edit self, who: Size, which: Size) {
-  require who < @stamps.size, which < @versions.size
+  require who < @participants.size, which < @messages.size
 
-  @stamps[who].observe(@versions[which])
+  edit receiver = @participants[who]
+  receiver.stamp.observe(@messages[which].version)
+  receiver.heard.add_all(@messages[which].heard)
 }
 
 // A participant can always retire into any other.
 pub fn Network.retire(edit self, who: Size, heir: Size) {
-  require who < @stamps.size, heir < @stamps.size, who != heir
+  require who < @participants.size, heir < @participants.size, who != heir
 
   claim succeeds
 
-  @stamps[heir].join(@stamps[who])
-  _ = @stamps.swap_remove(who)
+  retired = @participants[who]
+  var joined = copy @participants[heir]
+  joined.stamp.join(retired.stamp)
+  joined.heard.add_all(retired.heard)
+
+  // These keep the search short.
+  prove stands_for(joined.stamp.version(), joined.heard, @changes)
+  prove every id, change in @changes { joined.heard.has(id) or is_elsewhere(change, joined.stamp) }
+  @participants[heir] = joined
+  _ = @participants.swap_remove(who)
 }
 
 // A new change is never taken for one that someone has already seen, and so thrown away.
 pub fn Network.change(edit self, who: Size) {
-  require who < @stamps.size
+  require who < @participants.size
 
   claim if succeeds {
-    every other in old @stamps { @stamps[who].compare(other) is :after | :concurrent }
-  }
-
-  claim if succeeds {
-    every version in @versions {
-      @stamps[who].version().compare(version) is :after | :concurrent
+    every other in old @participants {
+      @participants[who].stamp.compare(other.stamp) is :after | :concurrent
     }
   }
 
-  @stamps[who].event()
+  claim if succeeds {
+    every message in @messages {
+      @participants[who].stamp.version().compare(message.version) is :after | :concurrent
+    }
+  }
+
+  edit maker = @participants[who]
+  before = maker.stamp.version()
+  maker.stamp.event()
+  maker.heard.add(@changes.size)
+  @changes.push(Change { before, after: maker.stamp.version() })
+}
+
+spec fn causal_order(ours: Set<Int>, theirs: Set<Int>) -> Order {
+  match (theirs.has_all(ours), ours.has_all(theirs)) {
+    (true, true) => :equal
+    (true, false) => :before
+    (false, true) => :after
+    (false, false) => :concurrent
+  }
+}
+
+// However the network got here, a comparison gives the answer that the sets of events would.
+pub proof fn stamps_follow_causality(network: Network) {
+  claim every a in network.participants {
+    every b in network.participants { a.stamp.compare(b.stamp) == causal_order(a.heard, b.heard) }
+  }
+}
+
+pub proof fn versions_follow_causality(network: Network) {
+  claim every a in network.messages {
+    every b in network.messages {
+      a.version.compare(b.version) == causal_order(a.heard, b.heard)
+    }
+  }
+}
+
+// A device that throws away a message for being old news never loses an event by that.
+pub proof fn old_news_was_heard(network: Network) {
+  claim every device in network.participants {
+    every message in network.messages {
+      if message.version.compare(device.stamp.version()) is :before | :equal {
+        every id in message.heard { device.heard.has(id) }
+      }
+    }
+  }
 }

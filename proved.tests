@@ -1,0 +1,21 @@
+// The laws would hold of a network that could do nothing, so this shows that one gets somewhere.
+test "a network reaches all four answers" {
+  var network = Network.new()
+  network.fork(0)
+  network.send(0)
+  for who in 0..2 {
+    network.change(who)
+    network.send(who)
+  }
+
+  network.receive(0, 2)
+  network.send(0)
+  network.retire(1, 0)
+  network.send(0)
+
+  expect network.messages.map(each => each.heard)
+    == [Set(), Set.of([0]), Set.of([1]), Set.of([0, 1]), Set.of([0, 1])]
+
+  expect network.messages.map(each => each.version.compare(network.messages[1].version))
+    == [:before, :equal, :concurrent, :after, :after]
+}
