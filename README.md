@@ -66,7 +66,7 @@ These hold for all stamps, in every call that returns or fails.
 - Among any number of stamps that come from one seed and aren't reused, with messages that may be lost, late or repeated (proved.stet):
   - Comparisons agree in full with real causality. A stamp or version is before or equal to another exactly when the other's maker had heard of all its events, so throwing away old news never loses a change.
   - A new event is never before or equal to another stamp, or to a version that was sent earlier.
-  - Any stamp can retire into any other.
+  - Any stamp can retire into any other, and no part of the line is ever left without an owner. Once just one is left, its next event shrinks it to a single count.
 - A fork is refused exactly when the portion is one piece that's 50,000 levels deep, and then no way of sharing it out would have fit.
 - An event fails only if a count in its portion is at the limit, no stamp or version is ever over 50,000 levels deep, and a failure changes nothing.
 

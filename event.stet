@@ -48,6 +48,7 @@ pub fn advanced(portion: Portion, history: History) -> History fails CountExhaus
   claim if fails { is_exhausted(portion, history) }
   claim if succeeds { is_event(portion, history, result) }
   claim if succeeds { result.depth() <= max(portion.depth(), history.depth()) }
+  claim if succeeds and portion is :everything { result is :flat(_) }
   claim if succeeds {
     every other: History {
       if is_event(portion, history, other) { result.size() <= other.size() }

@@ -115,6 +115,9 @@ pub fn Stamp.event(edit self) fails CountExhausted {
     }
   }
 
+  claim if succeeds and every point: Point { @owns(point) } { @is_smallest() }
+
+  proof portion.leaves_a_point(@portion)
   @history = event.advanced(@portion, @history)
   proof history.has_one_tree(old @history, @history)
 }
@@ -241,6 +244,11 @@ internal spec fn Stamp.owns(self, point: Point) -> Bool { @portion.owns(point) }
 internal spec fn Stamp.count_at(self, point: Point) -> Int { @history.count_at(point) }
 
 internal spec fn Version.count_at(self, point: Point) -> Int { @history.count_at(point) }
+
+// Whether neither of the stamp's trees branches, as in "1:7".
+internal spec fn Stamp.is_smallest(self) -> Bool {
+  @portion is :everything and @history is :flat(_)
+}
 
 // Stamps that own the same points and have the same counts are the same value.
 internal proof fn has_one_form(a: Stamp, b: Stamp) {

@@ -57,6 +57,7 @@ pub type Network { participants: List<Participant>, messages: List<Message>, cha
   claim every i, a in @participants {
     every j, b in @participants { i == j or are_apart(a.stamp, b.stamp) }
   }
+  claim own_the_line(@participants)
   claim every owner in @participants {
     every other in @participants { leads(owner.stamp, other.stamp.version()) }
   }
@@ -71,6 +72,14 @@ pub type Network { participants: List<Participant>, messages: List<Message>, cha
 
 spec fn are_apart(a: Stamp, b: Stamp) -> Bool {
   every point: Point { not (a.owns(point) and b.owns(point)) }
+}
+
+spec fn own_the_line(participants: [Participant]) -> Bool {
+  opaque
+
+  every point: Point {
+    any owner in participants { owner.stamp.owns(point) }
+  }
 }
 
 // Whether the stamp knows at least as much about its own portion as the version does.
@@ -162,8 +171,20 @@ pub fn Network.retire(edit self, who: Size, heir: Size) {
   // These keep the search short.
   prove stands_for(joined.stamp.version(), joined.heard, @changes)
   prove every id, change in @changes { joined.heard.has(id) or is_elsewhere(change, joined.stamp) }
+  spec heirs_stamp = joined.stamp
   @participants[heir] = joined
   _ = @participants.swap_remove(who)
+
+  // Each point still has an owner, but the last participant has moved into the gap.
+  prove @participants[if heir == @participants.size { who } else { heir }].stamp == heirs_stamp
+  prove every i in 0..@participants.size + 1 {
+    if i != who and i != heir {
+      @participants[if i == @participants.size { who } else { i }].stamp
+        == (old @participants)[i].stamp
+    }
+  }
+
+  prove own_the_line(@participants)
 }
 
 // A new change is never taken for one that someone has already seen, and so thrown away.
@@ -222,4 +243,15 @@ pub proof fn old_news_was_heard(network: Network) {
       }
     }
   }
+}
+
+// Once all the others have retired, the last stamp is the seed's size again after one event.
+pub fn last_stamp_shrinks(network: Network) -> Stamp {
+  require network.participants.size == 1
+
+  claim if succeeds { result.is_smallest() }
+
+  var last = copy network.participants[0].stamp
+  last.event()
+  last
 }
