@@ -24,6 +24,7 @@ import ./history { History }
 import ./line { Point, max_levels }
 import ./notation
 import ./portion { Portion }
+import ./spelling
 
 // One participant's clock: the portion of the line that it owns, and all that it has heard of.
 // A copy of a stamp owns the same portion, so only one of the copies may go on being used.
@@ -189,6 +190,8 @@ pub Stamp is Shown, FromText {
   misfit = "must be a stamp, such as (1,0):(3,2)"
 
   fn text(self) -> Text {
+    claim result == @spelled()
+
     var out = ""
     notation.write_portion(edit out, @portion)
     out.push(':')
@@ -205,6 +208,8 @@ pub Version is Shown, FromText {
   misfit = "must be a version, such as (3,2)"
 
   fn text(self) -> Text {
+    claim result == @spelled()
+
     var out = ""
     notation.write_history(edit out, @history)
     out
@@ -217,13 +222,27 @@ pub Version is Shown, FromText {
 
 // Reads what "{stamp}" wrote.
 pub fn Stamp.parse(text: Str) -> Stamp fails ParseError {
+  claim every stamp: Stamp {
+    if text == stamp.spelled() { succeeds and result == stamp }
+  }
+
+  prove every stamp: Stamp {
+    if text == stamp.spelled() {
+      spelling.after_portion(text, stamp.portion) == ":" + spelling.history_text(stamp.history)
+        and spelling.after_history(spelling.history_text(stamp.history), stamp.history) == ""
+    }
+  } by {
+    spelling.portion_is_found(stamp.portion, ":" + spelling.history_text(stamp.history))
+    spelling.history_is_found(stamp.history, "")
+  }
+
   var input = scan.new(text)
   owned = notation.read_portion(edit input)
   if owned is :nothing {
     fail input.error_at(0, "a stamp has to own some of the line")
   }
 
-  input.expect_token(":")
+  notation.expect_token(edit input, ":")
   counts = notation.read_history(edit input)
   input.expect_end()
   Stamp { portion: owned, history: counts }
@@ -231,6 +250,16 @@ pub fn Stamp.parse(text: Str) -> Stamp fails ParseError {
 
 // Reads what "{version}" wrote.
 pub fn Version.parse(text: Str) -> Version fails ParseError {
+  claim every version: Version {
+    if text == version.spelled() { succeeds and result == version }
+  }
+
+  prove every version: Version {
+    if text == version.spelled() { spelling.after_history(text, version.history) == "" }
+  } by {
+    spelling.history_is_found(version.history, "")
+  }
+
   var input = scan.new(text)
   counts = notation.read_history(edit input)
   input.expect_end()
@@ -244,6 +273,12 @@ internal spec fn Stamp.owns(self, point: Point) -> Bool { @portion.owns(point) }
 internal spec fn Stamp.count_at(self, point: Point) -> Int { @history.count_at(point) }
 
 internal spec fn Version.count_at(self, point: Point) -> Int { @history.count_at(point) }
+
+internal spec fn Stamp.spelled(self) -> [u8] {
+  spelling.portion_text(@portion) + ":" + spelling.history_text(@history)
+}
+
+internal spec fn Version.spelled(self) -> [u8] { spelling.history_text(@history) }
 
 // Whether neither of the stamp's trees branches, as in "1:7".
 internal spec fn Stamp.is_smallest(self) -> Bool {

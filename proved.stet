@@ -37,6 +37,11 @@ pub fn separate_events_are_concurrent(original: Stamp) -> Bool {
   parent.compare(child) == :concurrent
 }
 
+// Whatever is written reads back as the same value, however large it is.
+pub proof fn stamp_reads_back(stamp: Stamp) { claim Stamp.parse("{stamp}") == stamp }
+
+pub proof fn version_reads_back(version: Version) { claim Version.parse("{version}") == version }
+
 // One event, as its maker's version just before it and just after.
 type Change { before: Version, after: Version }
   claim is_within(@before, @after)

@@ -24,6 +24,13 @@ test "spaces, and halves that are alike, are accepted and tidied" {
   expect "{Stamp.parse(" ((1, 1), (0, 0)) : ((2, 2), 02)\n")}" == "(1,0):2"
 }
 
+test "every kind of space is skipped around every token, and no other character is" {
+  byte = u8(each(0..128))
+  gap = "{Char(byte)}"
+  text = gap + "(1,0):(3,2)".char_list().map(c => "{c}").join(gap) + gap
+  expect Stamp.read(text) == if byte.is_space() { Stamp.read("(1,0):(3,2)") } else { none }
+}
+
 fn complaint(text: Str) -> Text {
   _ = Stamp.parse(text) catch e { return "{e.offset}: {e.message}" }
   "accepted"
@@ -37,6 +44,12 @@ test complaint {
   "1:"                    => "2: expected a count or ("
   "1:-1"                  => "2: expected a count or ("
   "1:9223372036854775808" => "2: the count is too large"
+  "1 0"                   => "2: expected `:`"
+  "(1 0):0"               => "3: expected `,`"
+  "(1,0 :0"               => "5: expected `)`"
+  "1:(1 0)"               => "5: expected `,`"
+  "1:(1,0 "               => "7: expected `)`"
+  "1:0 1"                 => "4: expected the end"
 }
 
 test "text that's cut short, or has more after it, is refused" {
