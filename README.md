@@ -67,12 +67,12 @@ These hold for all stamps, in every call that returns or fails.
   - Comparisons agree in full with real causality. A stamp or version is before or equal to another exactly when the other's maker had heard of all its events, so throwing away old news never loses a change.
   - A new event is never before or equal to another stamp, or to a version that was sent earlier.
   - Any stamp can retire into any other, and no part of the line is ever left without an owner. Once just one is left, its next event shrinks it to a single count.
-- Every stamp and version, of any size, is read back by `parse` as exactly what was written.
+- Every stamp and version, of any size, reads back as exactly what was written: by `parse`, by `read`, and as a field of a `Json` or `Bytes` record.
 - A fork is refused exactly when the portion is one piece that's 50,000 levels deep, and then no way of sharing it out would have fit.
 - An event fails only if a count in its portion is at the limit, no stamp or version is ever over 50,000 levels deep, and a failure changes nothing.
 
 ## What's only tested
-- That JSON and bytes read back as what was written, and that malformed text is refused.
+- That malformed text is refused.
 - That the deepest trees fit on the stack (test/largest.stet).
 
 The idea is from "Interval Tree Clocks: A Logical Clock for Dynamic Systems", by Almeida, Baquero and Fonte (2008). The text and the exact counts differ from that paper's, so stamps can't be exchanged with other implementations.

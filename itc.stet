@@ -189,8 +189,14 @@ table order(is_within_other: Bool, includes_other: Bool) -> Order {
 pub Stamp is Shown, FromText {
   misfit = "must be a stamp, such as (1,0):(3,2)"
 
+  spec fn printed(self) -> List<u8> {
+    claim is_utf8(result) by { utf8_ascii(result) }
+
+    spelling.portion_text(@portion) + ":" + spelling.history_text(@history)
+  }
+
   fn text(self) -> Text {
-    claim result == @spelled()
+    claim result == @printed()
 
     var out = ""
     notation.write_portion(edit out, @portion)
@@ -200,6 +206,10 @@ pub Stamp is Shown, FromText {
   }
 
   fn read(text: Str) -> Stamp? {
+    claim every stamp: Stamp {
+      if text == stamp.printed() { result == stamp }
+    }
+
     Stamp.parse(text) catch _ { return none }
   }
 }
@@ -207,8 +217,14 @@ pub Stamp is Shown, FromText {
 pub Version is Shown, FromText {
   misfit = "must be a version, such as (3,2)"
 
+  spec fn printed(self) -> List<u8> {
+    claim is_utf8(result) by { utf8_ascii(result) }
+
+    spelling.history_text(@history)
+  }
+
   fn text(self) -> Text {
-    claim result == @spelled()
+    claim result == @printed()
 
     var out = ""
     notation.write_history(edit out, @history)
@@ -216,6 +232,10 @@ pub Version is Shown, FromText {
   }
 
   fn read(text: Str) -> Version? {
+    claim every version: Version {
+      if text == version.printed() { result == version }
+    }
+
     Version.parse(text) catch _ { return none }
   }
 }
@@ -223,11 +243,11 @@ pub Version is Shown, FromText {
 // Reads what "{stamp}" wrote.
 pub fn Stamp.parse(text: Str) -> Stamp fails ParseError {
   claim every stamp: Stamp {
-    if text == stamp.spelled() { succeeds and result == stamp }
+    if text == stamp.printed() { succeeds and result == stamp }
   }
 
   prove every stamp: Stamp {
-    if text == stamp.spelled() {
+    if text == stamp.printed() {
       spelling.after_portion(text, stamp.portion) == ":" + spelling.history_text(stamp.history)
         and spelling.after_history(spelling.history_text(stamp.history), stamp.history) == ""
     }
@@ -251,11 +271,11 @@ pub fn Stamp.parse(text: Str) -> Stamp fails ParseError {
 // Reads what "{version}" wrote.
 pub fn Version.parse(text: Str) -> Version fails ParseError {
   claim every version: Version {
-    if text == version.spelled() { succeeds and result == version }
+    if text == version.printed() { succeeds and result == version }
   }
 
   prove every version: Version {
-    if text == version.spelled() { spelling.after_history(text, version.history) == "" }
+    if text == version.printed() { spelling.after_history(text, version.history) == "" }
   } by {
     spelling.history_is_found(version.history, "")
   }
@@ -273,12 +293,6 @@ internal spec fn Stamp.owns(self, point: Point) -> Bool { @portion.owns(point) }
 internal spec fn Stamp.count_at(self, point: Point) -> Int { @history.count_at(point) }
 
 internal spec fn Version.count_at(self, point: Point) -> Int { @history.count_at(point) }
-
-internal spec fn Stamp.spelled(self) -> [u8] {
-  spelling.portion_text(@portion) + ":" + spelling.history_text(@history)
-}
-
-internal spec fn Version.spelled(self) -> [u8] { spelling.history_text(@history) }
 
 // Whether neither of the stamp's trees branches, as in "1:7".
 internal spec fn Stamp.is_smallest(self) -> Bool {

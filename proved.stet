@@ -1,6 +1,8 @@
 // Laws about several calls. This file has no "pub module" line, so the package's users can't import
 // it.
 
+import bytes { Bytes }
+import json { Json }
 import ./itc { Order, Stamp, Version }
 import ./line { Point }
 
@@ -38,9 +40,23 @@ pub fn separate_events_are_concurrent(original: Stamp) -> Bool {
 }
 
 // Whatever is written reads back as the same value, however large it is.
-pub proof fn stamp_reads_back(stamp: Stamp) { claim Stamp.parse("{stamp}") == stamp }
+pub proof fn stamp_reads_back(stamp: Stamp) {
+  claim Stamp.parse("{stamp}") == stamp
+  claim Stamp.read("{stamp}") == stamp
+}
 
-pub proof fn version_reads_back(version: Version) { claim Version.parse("{version}") == version }
+pub proof fn version_reads_back(version: Version) {
+  claim Version.parse("{version}") == version
+  claim Version.read("{version}") == version
+}
+
+// So do the fields of a record that a user saves or sends.
+pub data Saved is Json, Bytes { stamp: Stamp, version: Version }
+
+pub proof fn fields_read_back(saved: Saved) {
+  claim json.try_decode<Saved>(json.encode(saved)) == saved
+  claim bytes.try_decode<Saved>(bytes.encode(saved)) == saved
+}
 
 // One event, as its maker's version just before it and just after.
 type Change { before: Version, after: Version }

@@ -6,6 +6,8 @@ import ./portion { Portion }
 const digits = ascii_set("0123456789")
 
 pub spec fn portion_text(portion: Portion) -> [u8] {
+  claim every byte in result { byte < 128 }
+
   match portion {
     :nothing => "0"
     :everything => "1"
@@ -14,6 +16,8 @@ pub spec fn portion_text(portion: Portion) -> [u8] {
 }
 
 pub spec fn history_text(history: History) -> [u8] {
+  claim every byte in result { byte < 128 }
+
   match history {
     :flat(count) => decimal(count)
     :split(halves) => "(" + history_text(halves.left) + "," + history_text(halves.right) + ")"
