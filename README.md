@@ -57,7 +57,8 @@ Each call takes at most time in proportion to the size of its trees. A stamp tha
 A call that fails changes nothing.
 
 ## What's proved
-These hold for all stamps, in every call that returns or fails.
+These hold for all stamps and versions.
+- Every call ends, by returning or with one of the failures above. None panics, whatever text it's given, unless it runs out of stack or memory.
 - The two stamps from a fork never overlap, each owns something, and together they own what the original did. Joining them, in either order, restores the original exactly.
 - An event makes a stamp strictly later, and raises counts only in its own portion. No other way of doing that would leave a smaller tree.
 - A join is refused exactly when the portions overlap. Otherwise it owns both, and has the higher count at every point. Observing a version also keeps the higher count, and changes no ownership.

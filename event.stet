@@ -4,7 +4,7 @@
 must only panic explicitly
 
 import ./history { Count, History, counts_by_halves, has_one_tree }
-import ./line { Point }
+import ./line { Point, max_levels }
 import ./portion { Portion, leaves_a_point, owns_by_halves }
 
 // A count is already the largest Int. Only a stamp that was read from outside is likely to have
@@ -44,6 +44,7 @@ pub spec fn is_exhausted(portion: Portion, history: History) -> Bool {
 // Returns the history after one more event.
 pub fn advanced(portion: Portion, history: History) -> History fails CountExhausted {
   require portion is not :nothing
+  proved require portion.depth() <= max_levels
 
   claim if fails { is_exhausted(portion, history) }
   claim if succeeds { is_event(portion, history, result) }
@@ -97,7 +98,7 @@ spec fn is_simplest(portion: Portion, history: History) -> Bool {
 
 // Adds 1 to the piece of the portion that needs the fewest new branches, if it has any piece.
 fn grown(portion: Portion, history: History) -> Growth? fails CountExhausted {
-  proved require is_simplest(portion, history)
+  proved require is_simplest(portion, history) and portion.depth() <= max_levels
 
   claim if fails {
     is_exhausted(portion, history)
@@ -109,6 +110,7 @@ fn grown(portion: Portion, history: History) -> Growth? fails CountExhausted {
     is_event(portion, history, growth.history)
       and growth.history.depth() <= max(portion.depth(), history.depth())
       and growth.history.size() <= history.size() + growth.added
+      and growth.added <= portion.depth()
   }
 
   claim if succeeds {

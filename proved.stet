@@ -58,6 +58,40 @@ pub proof fn fields_read_back(saved: Saved) {
   claim bytes.try_decode<Saved>(bytes.encode(saved)) == saved
 }
 
+pub type Call =
+  | seed
+  | fork
+  | event
+  | join(Stamp)
+  | observe(Version)
+  | compare(Stamp)
+  | compare_versions(Version)
+  | write
+  | read(Text)
+  | parse_stamp(Text)
+  | parse_version(Text)
+
+// Other claims are only about calls that end. This says that they all do, for any arguments, so
+// nothing can be refused by a panic instead of a failure. That the stack is enough is only tested.
+pub fn every_call_ends(edit stamp: Stamp, call: Call) {
+  claim never panics except ["deep recursion", "deep values"]
+  claim terminates
+
+  match call {
+    :seed => stamp = Stamp.seed()
+    :fork => _ = stamp.fork()
+    :event => stamp.event()
+    :join(other) => stamp.join(other)
+    :observe(version) => stamp.observe(version)
+    :compare(other) => _ = stamp.compare(other)
+    :compare_versions(other) => _ = stamp.version().compare(other)
+    :write => _ = (stamp.text(), stamp.version().text())
+    :read(text) => _ = (Stamp.read(text), Version.read(text))
+    :parse_stamp(text) => _ = Stamp.parse(text)
+    :parse_version(text) => _ = Version.parse(text)
+  }
+}
+
 // One event, as its maker's version just before it and just after.
 type Change { before: Version, after: Version }
   claim is_within(@before, @after)
