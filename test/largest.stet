@@ -1,12 +1,24 @@
 // Runs the deepest and the widest stamps through every operation, in a built program, whose stack
 // frames aren't the size of a test's.
 
-import itc { Stamp }
+import bytes { Bytes }
+import itc { Stamp, Version }
+import json { Json }
 
 data Wrong { what: Text }
 
 fn check(holds: Bool, what: Str) {
   if not holds { fail Wrong { what } }
+}
+
+data Saved is Json, Bytes { stamp: Stamp, version: Version }
+
+fn check_reads_back(stamp: Stamp, what: Str) {
+  saved = Saved { stamp, version: stamp.version() }
+  check(Stamp.parse("{stamp}") == stamp, "{what} stamp reads back")
+  check(Version.parse("{saved.version}") == saved.version, "{what} version reads back")
+  check(json.try_decode<Saved>(json.encode(saved)) == saved, "{what} stamp's JSON reads back")
+  check(bytes.try_decode<Saved>(bytes.encode(saved)) == saved, "{what} stamp's bytes read back")
 }
 
 fn deepest(open: Str, close: Str) {
@@ -19,7 +31,9 @@ fn deepest(open: Str, close: Str) {
   }
 
   check(parent.compare(child) == :concurrent, "deep forks are concurrent")
-  check(Stamp.parse("{child}") == child, "a deep stamp reads back")
+  check_reads_back(child, "a deep")
+  parent.observe(child.version())
+  check(child.version().compare(parent.version()) == :before, "a deep version is observed")
   parent.join(child)
   parent.event()
   check(parent.compare(original) == :after, "a deep join is later")
@@ -45,7 +59,7 @@ fn widest(devices: Int) {
     pool.push_back(heir)
   }
 
-  check(Stamp.parse("{pool[0]}") == pool[0], "a wide stamp reads back")
+  check_reads_back(pool[0], "a wide")
   pool[0].event()
   check("{pool[0]}" == "1:3", "a wide stamp shrinks to one count")
 }

@@ -79,3 +79,27 @@ test "stamps and versions can be fields of what's saved" {
 test "a saved version that's damaged is refused" {
   expect json.try_decode<Saved>(`{"clock":"1:2","edited":"(2,"}`) is none
 }
+
+fn deep_counts(levels: Size) -> Text { "(1,".repeat(levels) + "0" + ")".repeat(levels) }
+
+// Every piece has a count of its own, near the largest.
+fn wide_counts(levels: Size, first: Int = 0) -> Text {
+  if levels == 0 { return "{Int.max_value() - first}" }
+  "({wide_counts(levels - 1, 2 * first)},{wide_counts(levels - 1, 2 * first + 1)})"
+}
+
+test "the deepest counts read back in every format, and so do very wide ones" {
+  counts = if each(true, false) { deep_counts(50_000) } else { wide_counts(14) }
+  saved = Saved { clock: Stamp.parse("(0,1):{counts}"), edited: Version.parse(counts) }
+  expect "{saved.edited}" == counts and saved.clock.version() == saved.edited
+  expect Version.read(counts) == saved.edited
+  expect json.try_decode<Saved>(json.encode(saved)) == saved
+  expect bytes.try_decode<Saved>(bytes.encode(saved)) == saved
+}
+
+test "one level more is refused" {
+  counts = deep_counts(50_001)
+  expect Version.parse(counts) fails ParseError { offset: 150_001, .. }
+  expect Stamp.parse("1:{counts}") fails ParseError { offset: 150_003, .. }
+  expect Stamp.parse("{counts}:0") fails ParseError { offset: 150_001, .. }
+}
