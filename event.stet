@@ -182,7 +182,6 @@ proof fn raises_by_halves(portion: Portion, before: History, after: History) {
         and only_raises(owned.right, before.right(), after.right()))
   }
 
-  counts_by_halves(before)
   counts_by_halves(after)
 }
 

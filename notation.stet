@@ -76,15 +76,7 @@ pub fn read_history(edit input: Scanner, levels: Size = max_levels) -> History {
 
   decreases levels
 
-  spec whole = input.rest
-  if not eat_token(edit input, "(") {
-    prove every written: History {
-      if after_history(whole, written) is not none { written is :flat(_) and input.rest == whole }
-    }
-
-    return :flat(read_count(edit input))
-  }
-
+  if not eat_token(edit input, "(") { return :flat(read_count(edit input)) }
   if levels == 0 { fail too_deep(input) }
 
   // allow(deep-input): `levels` limits the depth, and gives an error that says where.

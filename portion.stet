@@ -160,11 +160,7 @@ proof fn part_of_a_piece_is_deeper(piece: Portion, part: Portion) {
   }
 
   owns_by_halves(piece)
-  owns_by_halves(part)
-  leaves_a_point(piece)
   if piece is :split(ours) and part is :split(theirs) {
-    owns_a_point(theirs.left)
-    owns_a_point(theirs.right)
     part_of_a_piece_is_deeper(ours.left, theirs.left)
     part_of_a_piece_is_deeper(ours.right, theirs.right)
   }
