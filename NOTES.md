@@ -12,10 +12,11 @@
 4. An event leaves the tree of counts as small as it can be.
 5. A join is refused exactly when the two stamps own some of the same line, and then nothing changes. Otherwise no ownership and no event is lost.
 6. A change is "before" or "equal" to another exactly when the other's maker had heard of all its events. Changes that were made unaware of each other are "concurrent".
-7. A stamp that's saved or sent reads back as the same stamp.
+7. A stamp or version that's saved or sent reads back as the same one, whatever its size.
+8. A fork is refused only where no way of sharing out the portion would keep within the limit on depth.
 
 ## Other rules
 - The stamp that's forked keeps the left part of its portion, and the new one gets the right.
 - A count isn't a number of events. An event may raise counts by more than 1, if that makes the tree smaller.
 - Forking, joining and observing aren't events. A fork is `:equal` to its parent.
-- `parse` accepts spaces around tokens, leading zeros in counts, and halves that are alike, such as `(2,2)`, and tidies them. It refuses a stamp that owns nothing.
+- `parse` accepts ASCII spaces, tabs and line breaks around tokens, leading zeros in counts, and halves that are alike, such as `(2,2)`, and tidies them. It refuses a stamp that owns nothing.

@@ -46,6 +46,7 @@ A stamp is written as its two trees. `(1,0):(3,(2,0))` owns the left half of the
 - **Seed once.** Stamps from different seeds can't be compared meaningfully.
 - **Use each stamp in one place.** Don't go on with a copy of a stamp, one that was joined into another, or one from an old backup. Fork a new one instead. `join` notices an overlap between the two stamps that it's given, but nothing else can.
 - **Save a stamp before anything from it leaves the device:** a new version, or a fork. Otherwise a crash brings back an old copy.
+- **Save and send the text whole.** It has no checksum, so `1:12` that's cut short reads as the older `1:1`.
 - **Versions are believed.** Nothing here checks who sent one.
 
 ## Limits
@@ -58,22 +59,30 @@ A call that fails changes nothing.
 
 ## What's proved
 These hold for all stamps and versions.
-- Every call ends, by returning or with one of the failures above. None panics, whatever text it's given, unless it runs out of stack or memory.
 - The two stamps from a fork never overlap, each owns something, and together they own what the original did. Joining them, in either order, restores the original exactly.
-- An event makes a stamp strictly later, and raises counts only in its own portion. No other way of doing that would leave a smaller tree.
+- A fork is refused exactly when the portion is one piece that's 50,000 levels deep, and then no way of sharing it out would have fit. No stamp or version is ever deeper than that.
+- An event makes a stamp strictly later, and raises counts only in its own portion. No other way of doing that would leave a smaller tree. It fails only if a count in its portion is at the limit.
 - A join is refused exactly when the portions overlap. Otherwise it owns both, and has the higher count at every point. Observing a version also keeps the higher count, and changes no ownership.
 - A comparison gives the answer that comparing the counts at every point would.
 - Events on both sides of a fork are concurrent.
-- Among any number of stamps that come from one seed and aren't reused, with messages that may be lost, late or repeated (proved.stet):
-  - Comparisons agree in full with real causality. A stamp or version is before or equal to another exactly when the other's maker had heard of all its events, so throwing away old news never loses a change.
-  - A new event is never before or equal to another stamp, or to a version that was sent earlier.
-  - Any stamp can retire into any other, and no part of the line is ever left without an owner. Once just one is left, its next event shrinks it to a single count.
 - Every stamp and version, of any size, reads back as exactly what was written: by `parse`, by `read`, and as a field of a `Json` or `Bytes` record.
-- A fork is refused exactly when the portion is one piece that's 50,000 levels deep, and then no way of sharing it out would have fit.
-- An event fails only if a count in its portion is at the limit, no stamp or version is ever over 50,000 levels deep, and a failure changes nothing.
+- A call that fails changes nothing. Every call ends, and none panics, whatever text it's given.
+
+These hold among any number of devices, whose messages may be lost, late or repeated (`Network` in proved.stet).
+- Comparisons agree in full with real causality. A stamp or version is before or equal to another exactly when the other's maker had heard of all its events. So throwing away old news never loses a change.
+- A new event is never before or equal to another stamp, or to a version that was sent earlier.
+- Any stamp can retire into any other, and no part of the line is ever left without an owner. Once just one is left, its next event shrinks it to a single count.
+
+### Where the proofs stop
+- They suppose that the stack and memory don't run out, and they rely on the claims of Stet's own libraries.
+- Those about many devices suppose that there's one seed, that no stamp is reused, and that each version that's observed was really given out by one of those stamps. Keeping to that is up to you.
+- JSON and bytes are proved for one record that has a stamp and a version, written by `encode` and read by `try_decode`. Another record's other fields, and any limit that your server puts on a message's size, are outside that.
 
 ## What's only tested
-- That malformed text is refused.
-- That the deepest trees fit on the stack (test/largest.stet).
+- That malformed text is refused, where and why, and that text with spaces or alike halves is accepted and tidied. The proofs only say what becomes of text that this package wrote.
+- That the forked stamp keeps the left part, and which counts an event raises when several choices are equally small.
+- That the deepest trees fit on a native program's stack, in every operation and format (test/largest.stet).
+
+The stack's depth is checked at run time, so running out of it is a panic. Nothing checks how long a call takes, beyond running those largest stamps.
 
 The idea is from "Interval Tree Clocks: A Logical Clock for Dynamic Systems", by Almeida, Baquero and Fonte (2008). The text and the exact counts differ from that paper's, so stamps can't be exchanged with other implementations.
