@@ -51,6 +51,20 @@ test "an event that's refused changes nothing" {
   expect stamp == earlier
 }
 
+test "a stamp that takes over an exhausted one can still record events in its own piece" {
+  largest = Int.max_value()
+  (ours, theirs, later) = each(
+    ("((1,0),0):0", "(0,(0,1)):(0,(0,{largest}))", "((1,0),(0,{largest}))"),
+    ("(0,(0,1)):0", "((1,0),0):(({largest},0),0)", "(({largest},0),(0,1))"),
+  )
+
+  var heir = Stamp.parse(ours), exhausted = Stamp.parse(theirs)
+  expect exhausted.event() fails CountExhausted {}
+  heir.join(exhausted)
+  expect heir.event() succeeds
+  expect "{heir.version()}" == later
+}
+
 test "observing brings the news, and both stamps carry on" {
   var laptop = Stamp.seed()
   var phone = laptop.fork()
