@@ -34,10 +34,10 @@ pub spec fn is_event(portion: Portion, before: History, after: History) -> Bool 
   only_raises(portion, before, after) and after != before
 }
 
-// Whether the portion has a count that can't be raised.
+// Whether none of the portion's counts can be raised.
 pub spec fn is_exhausted(portion: Portion, history: History) -> Bool {
-  any point: Point {
-    portion.owns(point) and history.count_at(point) == Int.max_value()
+  every point: Point {
+    if portion.owns(point) { history.count_at(point) == Int.max_value() }
   }
 }
 
@@ -125,6 +125,8 @@ fn grown(portion: Portion, history: History) -> Growth? fails CountExhausted {
   proof counts_by_halves(history)
   if portion is :nothing { return none }
   :split(owned) = portion else {
+    // The piece has just one count, or raising it to its highest would have been simpler.
+    prove history is :flat(_) by { prove only_raises(portion, history, :flat(history.highest())) }
     count = history.highest().checked_add(1) else fail CountExhausted {}
     return Growth { history: :flat(count), added: 0 }
   }
@@ -189,6 +191,14 @@ proof fn nothing_is_raised(portion: Portion, before: History, after: History) {
   about only_raises(portion, before, after)
 
   claim if portion is :nothing and only_raises(portion, before, after) { after == before }
+
+  has_one_tree(before, after)
+}
+
+proof fn exhausted_has_no_event(portion: Portion, before: History, after: History) {
+  about is_event(portion, before, after)
+
+  claim if is_event(portion, before, after) { not is_exhausted(portion, before) }
 
   has_one_tree(before, after)
 }

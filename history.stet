@@ -16,7 +16,7 @@ pub data Halves { left: History, right: History }
 
 // The claims are written in terms of this.
 pub spec fn History.count_at(self, point: Point) -> Int {
-  claim result >= 0
+  claim 0 <= result <= Int.max_value()
 
   match (self, point) {
     (:flat(count), _) => count

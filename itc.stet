@@ -109,6 +109,11 @@ pub fn Stamp.event(edit self) fails CountExhausted {
     any point: Point { @count_at(point) > (old self).count_at(point) }
   }
 
+  // It's only refused if there's no way to make the stamp later.
+  claim if fails {
+    every other: History { not event.is_event(@portion, @history, other) }
+  }
+
   // No event could have left a smaller tree.
   claim if succeeds {
     every other: History {
