@@ -8,7 +8,7 @@
 ## Rules that must always hold
 1. Two stamps from a fork never own the same part of the line, and each owns something.
 2. Joining the two stamps from a fork gives back exactly the stamp that was forked.
-3. An event makes a stamp strictly later, and only raises counts in the stamp's own portion.
+3. An event makes a stamp strictly later, and only raises counts in the stamp's own portion. It's refused only if none of those counts can go higher.
 4. An event leaves the tree of counts as small as it can be.
 5. A join is refused exactly when the two stamps own some of the same line, and then nothing changes. Otherwise no ownership and no event is lost.
 6. A change is "before" or "equal" to another exactly when the other's maker had heard of all its events. Changes that were made unaware of each other are "concurrent".

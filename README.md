@@ -53,7 +53,7 @@ A stamp is written as its two trees. `(1,0):(3,(2,0))` owns the left half of the
 Each call takes at most time in proportion to the size of its trees. A stamp that's forked again and again gets a level deeper each time, so to hand out many, keep a queue of spare stamps and fork the oldest. That way 250,000 are 18 levels deep.
 
 - A tree can be 50,000 levels deep, which a program's stack holds with room to spare. `fork` fails with `TooSmallToFork` sooner than go deeper, and `parse` refuses deeper text. A browser's stack holds far fewer levels.
-- A count can be up to 2^63 - 1. An event that finds one so high in its portion may fail with `CountExhausted`.
+- A count can be up to 2^63 - 1. An event fails with `CountExhausted` if every count in its portion is that high.
 
 A call that fails changes nothing.
 
@@ -61,7 +61,7 @@ A call that fails changes nothing.
 These hold for all stamps and versions.
 - The two stamps from a fork never overlap, each owns something, and together they own what the original did. Joining them, in either order, restores the original exactly.
 - A fork is refused exactly when the portion is one piece that's 50,000 levels deep, and then no way of sharing it out would have fit. No stamp or version is ever deeper than that.
-- An event makes a stamp strictly later, and raises counts only in its own portion. No other way of doing that would leave a smaller tree. It fails only if a count in its portion is at the limit.
+- An event makes a stamp strictly later, and raises counts only in its own portion. No other way of doing that would leave a smaller tree. It fails only if no event is possible, because every count in its portion is at the limit.
 - A join is refused exactly when the portions overlap. Otherwise it owns both, and has the higher count at every point. Observing a version also keeps the higher count, and changes no ownership.
 - A comparison gives the answer that comparing the counts at every point would.
 - Events on both sides of a fork are concurrent.

@@ -7,8 +7,8 @@ import ./history { Count, History, counts_by_halves, has_one_tree }
 import ./line { Point, max_levels }
 import ./portion { Portion, leaves_a_point, owns_by_halves }
 
-// A count is already the largest Int. Only a stamp that was read from outside is likely to have
-// one.
+// Every count in a stamp's portion is already the largest Int. Only counts that were read from
+// outside are likely to be so high.
 pub data CountExhausted {}
 
 CountExhausted is Shown {
@@ -58,7 +58,7 @@ pub fn advanced(portion: Portion, history: History) -> History fails CountExhaus
 
   simpler = simplified(portion, history)
   if simpler != history { return simpler }
-  growth = grown(portion, history) else never
+  growth = grown(portion, history) else fail CountExhausted {}
   growth.history
 }
 
@@ -96,28 +96,22 @@ spec fn is_simplest(portion: Portion, history: History) -> Bool {
   }
 }
 
-// Adds 1 to the piece of the portion that needs the fewest new branches, if it has any piece.
-fn grown(portion: Portion, history: History) -> Growth? fails CountExhausted {
+// Adds 1 to the piece of the portion that needs the fewest new branches, of those that can go
+// higher.
+fn grown(portion: Portion, history: History) -> Growth? {
   proved require is_simplest(portion, history) and portion.depth() <= max_levels
 
-  claim if fails {
-    is_exhausted(portion, history)
-  } else {
-    (result is none) == (portion is :nothing)
-  }
-
-  claim if succeeds and result is some(growth) {
+  claim if result is none { is_exhausted(portion, history) }
+  claim if result is some(growth) {
     is_event(portion, history, growth.history)
       and growth.history.depth() <= max(portion.depth(), history.depth())
       and growth.history.size() <= history.size() + growth.added
       and growth.added <= portion.depth()
   }
 
-  claim if succeeds {
-    every other: History {
-      if is_event(portion, history, other) {
-        result is some(growth) and history.size() + growth.added <= other.size()
-      }
+  claim every other: History {
+    if is_event(portion, history, other) {
+      result is some(growth) and history.size() + growth.added <= other.size()
     }
   }
 
@@ -126,8 +120,11 @@ fn grown(portion: Portion, history: History) -> Growth? fails CountExhausted {
   if portion is :nothing { return none }
   :split(owned) = portion else {
     // The piece has just one count, or raising it to its highest would have been simpler.
-    prove history is :flat(_) by { prove only_raises(portion, history, :flat(history.highest())) }
-    count = history.highest().checked_add(1) else fail CountExhausted {}
+    prove history is :flat(_) by {
+      prove only_raises(portion, history, :flat(history.highest()))
+    }
+
+    count = try history.highest().checked_add(1)
     return Growth { history: :flat(count), added: 0 }
   }
 
@@ -138,7 +135,7 @@ fn grown(portion: Portion, history: History) -> Growth? fails CountExhausted {
     (some(a), some(b)) if a.added < b.added => a.as_left_of(history.right())
     (_, some(b)) => b.as_right_of(history.left())
     (some(a), none) => a.as_left_of(history.right())
-    (none, none) => never
+    (none, none) => return none
   }
 
   if history is :flat(_) { growth.added += 1 }

@@ -45,3 +45,13 @@ test "a count never wraps around" {
   expect advanced(left_half(), pair(largest, 0)) fails CountExhausted {}
   expect advanced(left_half(), pair(0, largest)) == :flat(largest)
 }
+
+test "a piece at the limit is passed over, even for one that needs a new branch" {
+  largest = Int.max_value()
+  scattered = Portion.of_halves(:everything, left_half())
+  expect advanced(scattered, pair(largest, 0)) == History.of_halves(:flat(largest), pair(1, 0))
+  expect advanced(
+    scattered,
+    History.of_halves(:flat(largest), pair(largest, 0)),
+  ) fails CountExhausted {}
+}
