@@ -61,7 +61,7 @@ A call that fails changes nothing.
 These hold for all stamps and versions.
 - The two stamps from a fork never overlap, each owns something, and together they own what the original did. Joining them, in either order, restores the original exactly.
 - A fork is refused exactly when the portion is one piece that's 50,000 levels deep, and then no way of sharing it out would have fit. No stamp or version is ever deeper than that.
-- An event makes a stamp strictly later, and raises counts only in its own portion. No other way of doing that would leave a smaller tree. It fails only if no event is possible, because every count in its portion is at the limit.
+- An event makes a stamp strictly later, and raises counts only in its own portion, to at most 1 above the stamp's highest. No other way of doing that would leave a smaller tree. It fails only if no event is possible, because every count in its portion is at the limit.
 - A join is refused exactly when the portions overlap. Otherwise it owns both, and has the higher count at every point. Observing a version also keeps the higher count, and changes no ownership.
 - A comparison gives the answer that comparing the counts at every point would.
 - Events on both sides of a fork are concurrent.
@@ -70,6 +70,7 @@ These hold for all stamps and versions.
 
 These hold among any number of devices, whose messages may be lost, late or repeated (`Network` in proved.stet).
 - Comparisons agree in full with real causality. A stamp or version is before or equal to another exactly when the other's maker had heard of all its events. So throwing away old news never loses a change.
+- An event is never refused, since no count gets above the number of events so far.
 - A new event is never before or equal to another stamp, or to a version that was sent earlier.
 - Any stamp can retire into any other, and no part of the line is ever left without an owner. Once just one is left, its next event shrinks it to a single count.
 
@@ -80,7 +81,7 @@ These hold among any number of devices, whose messages may be lost, late or repe
 
 ## What's only tested
 - That malformed text is refused, where and why, and that text with spaces or alike halves is accepted and tidied. The proofs only say what becomes of text that this package wrote.
-- That the forked stamp keeps the left part, and which counts an event raises when several choices are equally small.
+- That the forked stamp keeps the left part, and which counts an event raises, and how far within that bound, when several choices are equally small.
 - That the deepest trees fit on a native program's stack, in every operation and format (test/largest.stet).
 
 The stack's depth is checked at run time, so running out of it is a panic. Nothing checks how long a call takes, beyond running those largest stamps.

@@ -49,6 +49,7 @@ pub fn advanced(portion: Portion, history: History) -> History fails CountExhaus
   claim if fails { is_exhausted(portion, history) }
   claim if succeeds { is_event(portion, history, result) }
   claim if succeeds { result.depth() <= max(portion.depth(), history.depth()) }
+  claim if succeeds { result.is_at_most(history.highest() + 1) }
   claim if succeeds and portion is :everything { result is :flat(_) }
   claim if succeeds {
     every other: History {
@@ -65,7 +66,7 @@ pub fn advanced(portion: Portion, history: History) -> History fails CountExhaus
 // Raises counts in the portion wherever that lets two pieces become one.
 fn simplified(portion: Portion, history: History) -> History {
   claim only_raises(portion, history, result)
-  claim result.depth() <= history.depth()
+  claim result.depth() <= history.depth() and result.is_at_most(history.highest())
   claim every other: History {
     if only_raises(portion, history, other) { result.size() <= other.size() }
   }
@@ -78,6 +79,7 @@ fn simplified(portion: Portion, history: History) -> History {
   if portion is :nothing or history is :flat(_) { return history }
   :split(owned) = portion else return :flat(history.highest())
 
+  proof counts_by_halves(history)
   left = simplified(owned.left, history.left())
   right = simplified(owned.right, history.right())
   proof leaves_a_point(owned.left)
@@ -105,6 +107,7 @@ fn grown(portion: Portion, history: History) -> Growth? {
   claim if result is some(growth) {
     is_event(portion, history, growth.history)
       and growth.history.depth() <= max(portion.depth(), history.depth())
+      and growth.history.is_at_most(history.highest() + 1)
       and growth.history.size() <= history.size() + growth.added
       and growth.added <= portion.depth()
   }

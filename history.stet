@@ -26,6 +26,10 @@ pub spec fn History.count_at(self, point: Point) -> Int {
   }
 }
 
+pub spec fn History.is_at_most(self, limit: Int) -> Bool {
+  every point: Point { @count_at(point) <= limit }
+}
+
 // How many times the line is halved to reach the smallest piece.
 pub spec fn History.depth(self) -> Int {
   claim result >= 0

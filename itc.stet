@@ -114,6 +114,13 @@ pub fn Stamp.event(edit self) fails CountExhausted {
     every other: History { not event.is_event(@portion, @history, other) }
   }
 
+  // Counts aren't used up any faster than events happen.
+  claim if succeeds {
+    any peak: Point {
+      every point: Point { @count_at(point) <= (old self).count_at(peak) + 1 }
+    }
+  }
+
   // No event could have left a smaller tree.
   claim if succeeds {
     every other: History {
@@ -302,6 +309,12 @@ internal spec fn Version.count_at(self, point: Point) -> Int { @history.count_at
 // Whether neither of the stamp's trees branches, as in "1:7".
 internal spec fn Stamp.is_smallest(self) -> Bool {
   @portion is :everything and @history is :flat(_)
+}
+
+internal proof fn owns_a_point(stamp: Stamp) {
+  claim any point: Point { stamp.owns(point) }
+
+  portion.owns_a_point(stamp.portion)
 }
 
 // Stamps that own the same points and have the same counts are the same value.

@@ -124,6 +124,7 @@ pub type Network { participants: List<Participant>, messages: List<Message>, cha
   claim every owner in @participants {
     every id, change in @changes { owner.heard.has(id) or is_elsewhere(change, owner.stamp) }
   }
+  claim every change in @changes { is_at_most(change.after, @changes.size) }
 
 spec fn are_apart(a: Stamp, b: Stamp) -> Bool {
   every point: Point { not (a.owns(point) and b.owns(point)) }
@@ -146,6 +147,10 @@ spec fn leads(owner: Stamp, version: Version) -> Bool {
 
 spec fn is_within(a: Version, b: Version) -> Bool {
   every point: Point { a.count_at(point) <= b.count_at(point) }
+}
+
+spec fn is_at_most(version: Version, limit: Int) -> Bool {
+  every point: Point { version.count_at(point) <= limit }
 }
 
 // Whether the change raised nothing that the stamp owns, so no event of the stamp's can mimic it.
@@ -242,24 +247,23 @@ pub fn Network.retire(edit self, who: Size, heir: Size) {
   prove own_the_line(@participants)
 }
 
-// A new change is never taken for one that someone has already seen, and so thrown away.
+// A new change is never refused, nor taken for one that someone has already seen, and so thrown
+// away.
 pub fn Network.change(edit self, who: Size) {
   require who < @participants.size
 
-  claim if succeeds {
-    every other in old @participants {
-      @participants[who].stamp.compare(other.stamp) is :after | :concurrent
-    }
+  claim succeeds
+  claim every other in old @participants {
+    @participants[who].stamp.compare(other.stamp) is :after | :concurrent
   }
 
-  claim if succeeds {
-    every message in @messages {
-      @participants[who].stamp.version().compare(message.version) is :after | :concurrent
-    }
+  claim every message in @messages {
+    @participants[who].stamp.version().compare(message.version) is :after | :concurrent
   }
 
   edit maker = @participants[who]
   before = maker.stamp.version()
+  proof itc.owns_a_point(maker.stamp)
   maker.stamp.event()
   maker.heard.add(@changes.size)
   @changes.push(Change { before, after: maker.stamp.version() })
