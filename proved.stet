@@ -221,7 +221,7 @@ pub fn Network.receive(edit self, who: Size, which: Size) {
 pub fn Network.retire(edit self, who: Size, heir: Size) {
   require who < @participants.size, heir < @participants.size, who != heir
 
-  claim succeeds
+  claim succeeds and @participants.size == old @participants.size - 1
 
   retired = @participants[who]
   var joined = copy @participants[heir]
