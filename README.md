@@ -46,7 +46,7 @@ A stamp is written as its two trees. `(1,0):(3,(2,0))` owns the left half of the
 - **Seed once.** Stamps from different seeds can't be compared meaningfully.
 - **Use each stamp in one place.** Don't go on with a copy of a stamp, one that was joined into another, or one from an old backup. Fork a new one instead. `join` notices an overlap between the two stamps that it's given, but nothing else can.
 - **Save a stamp before anything from it leaves the device:** a new version, or a fork. Otherwise a crash brings back an old copy.
-- **Save and send the text whole.** It has no checksum, so `1:12` that's cut short reads as the older `1:1`.
+- **Save and send the text whole.** It has no checksum, so `1:12` that's cut short reads as the older `1:1`. A `Json` or `Bytes` record that's cut short is refused, so prefer those.
 - **Versions are believed.** Nothing here checks who sent one.
 
 ## Limits
@@ -80,7 +80,7 @@ These hold among any number of devices, whose messages may be lost, late or repe
 - JSON and bytes are proved for one record that has a stamp and a version, written by `encode` and read by `try_decode`. Another record's other fields, and any limit that your server puts on a message's size, are outside that.
 
 ## What's only tested
-- That malformed text is refused, where and why, and that text with spaces or alike halves is accepted and tidied. The proofs only say what becomes of text that this package wrote.
+- That malformed text, or a record that's cut short, is refused, where and why, and that text with spaces or alike halves is accepted and tidied. The proofs only say what becomes of text that this package wrote.
 - That the forked stamp keeps the left part, and which counts an event raises, and how far within that bound, when several choices are equally small.
 - That the deepest trees fit on a native program's stack, in every operation and format (test/largest.stet).
 

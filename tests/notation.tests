@@ -80,6 +80,16 @@ test "a saved version that's damaged is refused" {
   expect json.try_decode<Saved>(`{"clock":"1:2","edited":"(2,"}`) is none
 }
 
+// The bare text can't show this, since "1:12" that's cut short is the stamp "1:1".
+test "a record that's cut short anywhere is refused, and never read as an older one" {
+  saved = Saved { clock: Stamp.parse("1:12"), edited: Version.parse("12") }
+  text = json.encode(saved)
+  for size in 0..text.size { expect json.try_decode<Saved>(text[..size]) is none }
+
+  packed = bytes.encode(saved)
+  for size in 0..packed.size { expect bytes.try_decode<Saved>(packed[..size]) is none }
+}
+
 fn deep_counts(levels: Size) -> Text { "(1,".repeat(levels) + "0" + ")".repeat(levels) }
 
 // Every piece has a count of its own, near the largest.
