@@ -44,15 +44,16 @@ A stamp is written as its two trees. `(1,0):(3,(2,0))` owns the left half of the
 
 ## Using it safely
 - **Seed once.** Stamps from different seeds can't be compared meaningfully.
-- **Use each stamp in one place.** Don't go on with a copy of a stamp, one that was joined into another, or one from an old backup. Fork a new one instead. `join` notices an overlap between the two stamps that it's given, but nothing else can.
+- **Use each stamp in one place.** Don't go on with a copy of a stamp, one that was joined into another, or one from an old backup. Its changes can pass for old news, and be thrown away. Fork a new one instead. `join` notices an overlap between the two stamps that it's given, but nothing else checks.
 - **Save a stamp before anything from it leaves the device:** a new version, or a fork. Otherwise a crash brings back an old copy.
 - **Save and send the text whole.** It has no checksum, so `1:12` that's cut short reads as the older `1:1`. A `Json` or `Bytes` record that's cut short is refused, so prefer those.
-- **Versions are believed.** Nothing here checks who sent one.
+- **Versions are believed.** Nothing here checks who sent one. The forged version `9223372036854775807` stops for good the events of every stamp that hears of it, even at second hand.
 
 ## Limits
 Each call takes at most time in proportion to the size of its trees. A stamp that's forked again and again gets a level deeper each time, so to hand out many, keep a queue of spare stamps and fork the oldest. That way 250,000 are 18 levels deep.
 
-- A tree can be 50,000 levels deep, which a program's stack holds with room to spare. `fork` fails with `TooSmallToFork` sooner than go deeper, and `parse` refuses deeper text. A browser's stack holds far fewer levels.
+- A tree can be 50,000 levels deep, which a native program's stack holds with room to spare. `fork` fails with `TooSmallToFork` sooner than go deeper, and `parse` refuses deeper text.
+- **As JavaScript or Wasm, the stack runs out long before that, and the call panics.** In Node that's after some 4,000 to 7,000 levels, and a browser may hold only hundreds. A peer's text of 5,000 `(` can be enough, even as a field of a record. So there, limit how deeply a text nests before you read it.
 - A count can be up to 2^63 - 1. An event fails with `CountExhausted` if every count in its portion is that high.
 
 A call that fails changes nothing.
@@ -66,7 +67,7 @@ These hold for all stamps and versions.
 - A comparison gives the answer that comparing the counts at every point would.
 - Events on both sides of a fork are concurrent.
 - Every stamp and version, of any size, reads back as exactly what was written: by `parse`, by `read`, and as a field of a `Json` or `Bytes` record.
-- A call that fails changes nothing. Every call ends, and none panics, whatever text it's given.
+- A call that fails changes nothing. Every call ends, whatever text it's given, and none panics unless the stack or memory runs out.
 
 These hold among any number of devices, whose messages may be lost, late or repeated (`Network` in proved.stet).
 - Comparisons agree in full with real causality. A stamp or version is before or equal to another exactly when the other's maker had heard of all its events. So throwing away old news never loses a change.
