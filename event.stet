@@ -118,8 +118,6 @@ fn grown(portion: Portion, history: History) -> Growth? {
     }
   }
 
-  proof owns_by_halves(portion)
-  proof counts_by_halves(history)
   if portion is :nothing { return none }
   :split(owned) = portion else {
     // The piece has just one count, or raising it to its highest would have been simpler.
