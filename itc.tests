@@ -78,6 +78,20 @@ test "observing brings the news, and both stamps carry on" {
   expect sent.compare(laptop.version()) == :before and sent.compare(phone.version()) == :before
 }
 
+test "a restored backup doesn't take a version that would make its new change old news" {
+  var laptop = Stamp.seed()
+  var phone = laptop.fork()
+  backup = "{laptop}"
+  for _ in 0..2 { laptop.event() }
+  phone.observe(laptop.version())
+
+  var restored = Stamp.parse(backup)
+  restored.event()
+  expect "{restored}" == "(1,0):(1,0)" and "{phone.version()}" == "(2,0)"
+  restored.observe(phone.version())
+  expect "{restored}" == "(1,0):(1,0)"
+}
+
 fn one_piece(levels: Size) -> Text { "(".repeat(levels) + "1" + ",0)".repeat(levels) }
 
 test "a fork is refused only where its stamps would be too deep to read back" {
