@@ -176,6 +176,11 @@ pub fn Stamp.observe(edit self, version: Version) {
     @count_at(point) == max((old self).count_at(point), version.count_at(point))
   }
 
+  // No message can pass off a count as one that this stamp gave out.
+  claim every point: Point {
+    if @owns(point) { @count_at(point) == (old self).count_at(point) }
+  }
+
   @history = @history.merged(version.history)
 }
 
