@@ -2,11 +2,6 @@
 
 ## Open questions
 - **Does it have to be safe in a browser, or as JavaScript or Wasm?** The limit on depth only protects a native stack. In Node, a peer's text of 5,000 `(` panics instead of being refused, and so can an event of a stamp that has forked 7,000 others. A limit of a few hundred levels would stop that, but would refuse a hub's next fork after as many, and any deeper stamp that's already saved. Otherwise every operation has to be rewritten as a loop, and proved again.
-- **Should reusing a stamp be a compile error?** Stamps are ordinary values. After `a.join(b)`, an event on each can leave `b` "before" `a`, so that its change is thrown away. A `unique type` would rule that out, though not a restored backup. But stamps could then no longer be copied or compared with `==`, and a refused join would have to hand its stamp back.
-- **Should `observe` refuse a version that can't be true?** It believes any, so one forged or damaged count of 2^63 - 1 can stop every device's events for good. It could refuse one that's ahead of the stamp in the stamp's own portion, which an honest one never is. That would also catch some restored backups. But `observe` could then fail, and a forged count in another's portion would still get through.
-- **Should the text show when it's cut short?** `1:12` without its last byte reads as `1:1`, and that stamp would give out its counts a second time. An end mark would catch it, but text that's already saved has none.
-- **How does a device learn of another's changes without retiring it?** The spec only has joining, which merges ownership too. So a stamp also gives out its `Version`, which is its counts without its portion, and another stamp can `observe` that. Since a version isn't a stamp, every stamp owns something and can record an event.
-- **What does "simplifies its tree when it can" ask for?** It's read in the strongest way: no event could have left a smaller tree of counts.
 - **Is a limit on depth acceptable?** The spec gives none, but the operations recurse, and a peer's stamp mustn't overflow a native program's stack. Trees stop at 50,000 levels, and `fork` has the same limit as `parse`, so that whatever is made can be read back.
 
 ## Rules that must always hold
@@ -18,9 +13,11 @@
 6. A change is "before" or "equal" to another exactly when the other's maker had heard of all its events. Changes that were made unaware of each other are "concurrent".
 7. A stamp or version that's saved or sent reads back as the same one, whatever its size.
 8. A fork is refused only where no way of sharing out the portion would keep within the limit on depth.
+9. `observe` refuses a version exactly when it has a higher count than the stamp somewhere in the stamp's own portion, and then nothing changes.
+10. Among devices that share one seed and reuse no stamp, no version is ever refused, however late or repeated it is.
 
 ## Other rules
 - The stamp that's forked keeps the left part of its portion, and the new one gets the right.
 - A count isn't a number of events. An event may raise counts by more than 1, if that makes the tree smaller.
-- Forking, joining and observing aren't events. A fork is `:equal` to its parent.
+- Forking, joining, observing and recovering aren't events. A fork is `:equal` to its parent.
 - `parse` accepts ASCII spaces, tabs and line breaks around tokens, leading zeros in counts, and halves that are alike, such as `(2,2)`, and tidies them. It refuses a stamp that owns nothing.

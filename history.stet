@@ -3,6 +3,7 @@
 must only panic explicitly
 
 import ./line { Point }
+import ./portion { Portion, owns_by_halves }
 
 pub type Count = Int where it >= 0
 
@@ -78,6 +79,22 @@ pub fn History.is_within(self, other: History) -> Bool {
   proof counts_by_halves(self)
   if self is :flat(ours) and other is :flat(theirs) { return ours <= theirs }
   @left().is_within(other.left()) and @right().is_within(other.right())
+}
+
+// Whether this history has a higher count than the other, anywhere in the portion.
+pub fn History.is_ahead_of(self, other: History, portion: Portion) -> Bool {
+  claim result == any point: Point {
+    portion.owns(point) and @count_at(point) > other.count_at(point)
+  }
+
+  proof counts_by_halves(self)
+  proof owns_by_halves(portion)
+  match portion {
+    :nothing => false
+    :everything => not @is_within(other)
+    :split(owned) => @left().is_ahead_of(other.left(), owned.left)
+      or @right().is_ahead_of(other.right(), owned.right)
+  }
 }
 
 // Returns all that either history has heard of.

@@ -60,6 +60,15 @@ TooSmallToFork is Shown {
   }
 }
 
+// A version has a higher count than a stamp, somewhere in that stamp's own portion.
+pub data VersionAhead {}
+
+VersionAhead is Shown {
+  fn text(self) -> Text {
+    "the stamp is an old copy or the version is false, as it's ahead in the stamp's own portion"
+  }
+}
+
 pub type CountExhausted = event.CountExhausted
 pub type ParseError = scan.ParseError
 
@@ -170,15 +179,36 @@ pub fn Stamp.version(self) -> Version {
 }
 
 // Hears of all that's in the version, as when a message arrives. Its sender keeps its own stamp.
-pub fn Stamp.observe(edit self, version: Version) {
+// Only this stamp raises the counts in its portion, so a version with a higher one there is
+// refused.
+pub fn Stamp.observe(edit self, version: Version) fails VersionAhead {
+  claim fails == any point: Point {
+    (old self).owns(point) and version.count_at(point) > (old self).count_at(point)
+  }
+
+  claim if fails { self == old self }
   claim @portion == old @portion
-  claim every point: Point {
-    @count_at(point) == max((old self).count_at(point), version.count_at(point))
+  claim if succeeds {
+    every point: Point {
+      @count_at(point) == max((old self).count_at(point), version.count_at(point))
+    }
   }
 
   // No message can pass off a count as one that this stamp gave out.
   claim every point: Point {
     if @owns(point) { @count_at(point) == (old self).count_at(point) }
+  }
+
+  if version.history.is_ahead_of(@history, @portion) { fail VersionAhead {} }
+  @history = @history.merged(version.history)
+}
+
+// Lets an old copy, such as a restored backup, take the place of its original, by believing all of
+// the version. The original has to be gone, and the version the newest that it gave out.
+pub fn Stamp.recover_from(edit self, version: Version) {
+  claim @portion == old @portion
+  claim every point: Point {
+    @count_at(point) == max((old self).count_at(point), version.count_at(point))
   }
 
   @history = @history.merged(version.history)

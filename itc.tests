@@ -88,8 +88,41 @@ test "a restored backup doesn't take a version that would make its new change ol
   var restored = Stamp.parse(backup)
   restored.event()
   expect "{restored}" == "(1,0):(1,0)" and "{phone.version()}" == "(2,0)"
-  restored.observe(phone.version())
+  expect restored.observe(phone.version()) fails VersionAhead {}
   expect "{restored}" == "(1,0):(1,0)"
+}
+
+test "a version that's ahead anywhere in the stamp's portion is refused, and changes nothing" {
+  var stamp = Stamp.parse("(1,0):(3,0)")
+  version = Version.parse(each("(4,9)", "((3,4),0)", "9223372036854775807"))
+  expect stamp.observe(version) fails VersionAhead {}
+  expect "{stamp}" == "(1,0):(3,0)"
+}
+
+fn after_observing(stamp: Str, version: Str) -> Text {
+  var observer = Stamp.parse(stamp)
+  observer.observe(Version.parse(version))
+  "{observer}"
+}
+
+test after_observing {
+  "(1,0):(3,0)", "(3,9)"         => "(1,0):(3,9)"
+  "(1,0):(3,0)", "(2,9)"         => "(1,0):(3,9)"
+  "((1,0),0):(3,0)", "((3,4),0)" => "((1,0),0):((3,4),0)"
+}
+
+test "an old copy recovers from its original's newest version, and goes on from there" {
+  var stamp = Stamp.parse("(1,0):(3,0)")
+  stamp.recover_from(Version.parse("(5,1)"))
+  expect "{stamp}" == "(1,0):(5,1)"
+  stamp.event()
+  expect "{stamp}" == "(1,0):(6,1)"
+}
+
+test "a join isn't refused for being ahead" {
+  var stamp = Stamp.parse("(1,0):(3,0)")
+  stamp.join(Stamp.parse("(0,1):(5,1)"))
+  expect "{stamp}" == "1:(5,1)"
 }
 
 fn one_piece(levels: Size) -> Text { "(".repeat(levels) + "1" + ",0)".repeat(levels) }
@@ -125,4 +158,5 @@ test "refusals say what went wrong" {
   expect "{Overlap {}}" == "the stamps can't be joined, since their portions overlap"
   expect "{TooSmallToFork {}}" == "the stamp's portion can't be halved more than 50000 times"
   expect "{CountExhausted {}}" == "a count in the stamp's portion can't go any higher"
+  expect "{VersionAhead {}}".starts_with("the stamp is an old copy or the version is false")
 }

@@ -39,6 +39,17 @@ pub fn separate_events_are_concurrent(original: Stamp) -> Bool {
   parent.compare(child) == :concurrent
 }
 
+// A recovered stamp no longer refuses the version, and its next change isn't taken for old news.
+pub fn recovery_carries_on(old_copy: Stamp, newest: Version) -> Bool {
+  claim succeeds and result
+
+  var stamp = copy old_copy
+  stamp.recover_from(newest)
+  stamp.observe(newest)
+  stamp.event() catch _ { return true }
+  stamp.version().compare(newest) == :after
+}
+
 // Whatever is written reads back as the same value, however large it is.
 pub proof fn stamp_reads_back(stamp: Stamp) {
   claim Stamp.parse("{stamp}") == stamp
@@ -64,6 +75,7 @@ pub type Call =
   | event
   | join(Stamp)
   | observe(Version)
+  | recover_from(Version)
   | compare(Stamp)
   | compare_versions(Version)
   | write
@@ -83,6 +95,7 @@ pub fn every_call_ends(edit stamp: Stamp, call: Call) {
     :event => stamp.event()
     :join(other) => stamp.join(other)
     :observe(version) => stamp.observe(version)
+    :recover_from(version) => stamp.recover_from(version)
     :compare(other) => _ = stamp.compare(other)
     :compare_versions(other) => _ = stamp.version().compare(other)
     :write => _ = (stamp.text(), stamp.version().text())
@@ -209,8 +222,11 @@ pub fn Network.send(edit self, who: Size) {
   @messages.push(Message { version: sender.stamp.version(), heard: sender.heard })
 }
 
+// No version is ever refused, however late or repeated it is.
 pub fn Network.receive(edit self, who: Size, which: Size) {
   require who < @participants.size, which < @messages.size
+
+  claim succeeds
 
   edit receiver = @participants[who]
   receiver.stamp.observe(@messages[which].version)
