@@ -1,0 +1,85 @@
+// The deepest trees that the limit allows. test/js.sh and test/wasm.sh run these where the stack is
+// small.
+
+import bytes { Bytes }
+import itc { ParseError, Stamp, Version }
+import json { Json }
+
+data Saved is Json, Bytes { stamp: Stamp, version: Version }
+
+// The same fields, which can hold any text.
+data Unchecked is Json, Bytes { stamp: Text, version: Text }
+
+fn expect_reads_back(stamp: Stamp) {
+  saved = Saved { stamp, version: stamp.version() }
+  expect Stamp.parse("{stamp}") == stamp and Version.parse("{saved.version}") == saved.version
+  expect json.try_decode<Saved>(json.encode(saved)) == saved
+  expect bytes.try_decode<Saved>(bytes.encode(saved)) == saved
+}
+
+test "a peer's flood of parentheses is refused, alone or in a record" {
+  (size, why, at) = each(
+    (10_000, "expected a count or (", 10_001),
+    (1_000_000, "the tree is more than 50000 levels deep", 50_002),
+  )
+
+  flood = "(".repeat(size)
+  expect Version.parse(flood) fails ParseError { message, column, .. }
+    and message == why
+    and column == at
+
+  record =
+    each(Unchecked { stamp: "1:0", version: flood }, Unchecked { stamp: flood, version: "0" })
+  expect json.try_decode<Saved>(json.encode(record)) is none
+  expect bytes.try_decode<Saved>(bytes.encode(record)) is none
+}
+
+test "the deepest stamps fork, advance, read back, observe and join" {
+  (open, close) = each(("(", ",0)"), ("(0,", ")"))
+  original = Stamp.parse(open.repeat(49_999) + "1" + close.repeat(49_999) + ":0")
+  var first = copy original
+  var second = first.fork()
+  expect first.fork() fails _
+
+  first.event()
+  second.event()
+  expect first.compare(second) == :concurrent
+  expect_reads_back(first)
+  expect_reads_back(second)
+
+  var old_copy = copy original
+  expect old_copy.observe(second.version()) fails _
+  old_copy.recover_from(second.version())
+  expect old_copy.compare(second) == :equal
+
+  first.observe(second.version())
+  expect first.compare(second) == :after
+  expect first.join(original) fails _
+  first.join(second)
+  first.event()
+  expect first.compare(original) == :after
+}
+
+fn deep_counts(last: Int) -> Text { "(1,".repeat(50_000) + "{last}" + ")".repeat(50_000) }
+
+test "the deepest counts are told apart by their last piece" {
+  (older, newer) = (Version.parse(deep_counts(2)), Version.parse(deep_counts(3)))
+  var stamp = Stamp.parse("(1,0):" + deep_counts(3))
+  earlier = stamp
+  stamp.observe(older)
+  expect stamp == earlier
+  expect older.compare(newer) == :before and older != newer
+}
+
+test "the deepest stamps and versions can be keys" {
+  stamps = [2, 3, 2].map(last => Stamp.parse("(1,0):" + deep_counts(last)))
+  expect Set.of(stamps).size == 2 and Set.of(stamps.map(stamp => stamp.version())).size == 2
+}
+
+test "an event flattens the deepest counts, whether they lie in one piece or in many" {
+  var stamp = Stamp.parse(
+    each("1", "(1,".repeat(49_999) + "(1,0)" + ")".repeat(49_999)) + ":" + deep_counts(3)
+  )
+  stamp.event()
+  expect "{stamp.version()}" == "3"
+}
