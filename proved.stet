@@ -78,15 +78,18 @@ pub type Call =
   | recover_from(Version)
   | compare(Stamp)
   | compare_versions(Version)
+  | equals(Stamp)
+  | hash
   | write
   | read(Text)
   | parse_stamp(Text)
   | parse_version(Text)
 
 // Other claims are only about calls that end. This says that they all do, for any arguments, so
-// nothing can be refused by a panic instead of a failure. That the stack is enough is only tested.
+// nothing can be refused by a panic instead of a failure. That rules out recursion, and
+// comparing or hashing a recursive type, since either could run out of stack.
 pub fn every_call_ends(edit stamp: Stamp, call: Call) {
-  claim never panics except ["deep recursion", "deep values"]
+  claim never panics
   claim terminates
 
   match call {
@@ -98,6 +101,8 @@ pub fn every_call_ends(edit stamp: Stamp, call: Call) {
     :recover_from(version) => stamp.recover_from(version)
     :compare(other) => _ = stamp.compare(other)
     :compare_versions(other) => _ = stamp.version().compare(other)
+    :equals(other) => _ = (stamp == other, stamp.version() == other.version())
+    :hash => _ = (Set.of([stamp]), Set.of([stamp.version()]))
     :write => _ = (stamp.text(), stamp.version().text())
     :read(text) => _ = (Stamp.read(text), Version.read(text))
     :parse_stamp(text) => _ = Stamp.parse(text)
