@@ -3,9 +3,10 @@
 
 must only panic explicitly
 
-import ./history { Count, History, counts_by_halves, has_one_tree }
+import ./history { Count, History, highest, is_at_most }
 import ./line { Point, max_levels }
-import ./portion { Portion, leaves_a_point, owns_by_halves }
+import ./portion { Portion, leaves_a_point }
+import ./tree { Tree, by_halves, has_one_tree }
 
 // Every count in a stamp's portion is already the largest Int. Only counts that were read from
 // outside are likely to be so high.
@@ -21,10 +22,10 @@ type Growth { history: History, added: Int }
 // Whether `after` differs from `before` only by higher counts in the portion, if it differs at all.
 pub spec fn only_raises(portion: Portion, before: History, after: History) -> Bool {
   every point: Point {
-    if portion.owns(point) {
-      after.count_at(point) >= before.count_at(point)
+    if portion.at(point) {
+      after.at(point) >= before.at(point)
     } else {
-      after.count_at(point) == before.count_at(point)
+      after.at(point) == before.at(point)
     }
   }
 }
@@ -37,20 +38,20 @@ pub spec fn is_event(portion: Portion, before: History, after: History) -> Bool 
 // Whether none of the portion's counts can be raised.
 pub spec fn is_exhausted(portion: Portion, history: History) -> Bool {
   every point: Point {
-    if portion.owns(point) { history.count_at(point) == Int.max_value() }
+    if portion.at(point) { history.at(point) == Int.max_value() }
   }
 }
 
 // Returns the history after one more event.
 pub fn advanced(portion: Portion, history: History) -> History fails CountExhausted {
-  require portion is not :nothing
+  require portion is not :flat(false)
   proved require portion.depth() <= max_levels
 
   claim if fails { is_exhausted(portion, history) }
   claim if succeeds { is_event(portion, history, result) }
   claim if succeeds { result.depth() <= max(portion.depth(), history.depth()) }
-  claim if succeeds { result.is_at_most(history.highest() + 1) }
-  claim if succeeds and portion is :everything { result is :flat(_) }
+  claim if succeeds { is_at_most(result, highest(history) + 1) }
+  claim if succeeds and portion is :flat(true) { result is :flat(_) }
   claim if succeeds {
     every other: History {
       if is_event(portion, history, other) { result.size() <= other.size() }
@@ -66,7 +67,7 @@ pub fn advanced(portion: Portion, history: History) -> History fails CountExhaus
 // Raises counts in the portion wherever that lets two pieces become one.
 fn simplified(portion: Portion, history: History) -> History {
   claim only_raises(portion, history, result)
-  claim result.depth() <= history.depth() and result.is_at_most(history.highest())
+  claim result.depth() <= history.depth() and is_at_most(result, highest(history))
   claim every other: History {
     if only_raises(portion, history, other) { result.size() <= other.size() }
   }
@@ -76,17 +77,17 @@ fn simplified(portion: Portion, history: History) -> History {
     if only_raises(portion, history, :flat(count)) { result is :flat(level) and level <= count }
   }
 
-  if portion is :nothing or history is :flat(_) { return history }
-  :split(owned) = portion else return :flat(history.highest())
+  if portion is :flat(false) or history is :flat(_) { return history }
+  :split(owned) = portion else return :flat(highest(history))
 
-  proof counts_by_halves(history)
+  proof by_halves(history)
   left = simplified(owned.left, history.left())
   right = simplified(owned.right, history.right())
   proof leaves_a_point(owned.left)
   proof leaves_a_point(owned.right)
   match (left, right) {
-    (:flat(low), :flat(high)) if low < high and owned.left is :everything => right
-    (:flat(high), :flat(low)) if low < high and owned.right is :everything => left
+    (:flat(low), :flat(high)) if low < high and owned.left is :flat(true) => right
+    (:flat(high), :flat(low)) if low < high and owned.right is :flat(true) => left
     else => History.of_halves(left, right)
   }
 }
@@ -107,7 +108,7 @@ fn grown(portion: Portion, history: History) -> Growth? {
   claim if result is some(growth) {
     is_event(portion, history, growth.history)
       and growth.history.depth() <= max(portion.depth(), history.depth())
-      and growth.history.is_at_most(history.highest() + 1)
+      and is_at_most(growth.history, highest(history) + 1)
       and growth.history.size() <= history.size() + growth.added
       and growth.added <= portion.depth()
   }
@@ -118,14 +119,12 @@ fn grown(portion: Portion, history: History) -> Growth? {
     }
   }
 
-  if portion is :nothing { return none }
+  if portion is :flat(false) { return none }
   :split(owned) = portion else {
     // The piece has just one count, or raising it to its highest would have been simpler.
-    prove history is :flat(_) by {
-      prove only_raises(portion, history, :flat(history.highest()))
-    }
+    prove history is :flat(_) by { prove only_raises(portion, history, :flat(highest(history))) }
 
-    count = try history.highest().checked_add(1)
+    count = try highest(history).checked_add(1)
     return Growth { history: :flat(count), added: 0 }
   }
 
@@ -182,13 +181,13 @@ proof fn raises_by_halves(portion: Portion, before: History, after: History) {
         and only_raises(owned.right, before.right(), after.right()))
   }
 
-  counts_by_halves(after)
+  by_halves(after)
 }
 
 proof fn nothing_is_raised(portion: Portion, before: History, after: History) {
   about only_raises(portion, before, after)
 
-  claim if portion is :nothing and only_raises(portion, before, after) { after == before }
+  claim if portion is :flat(false) and only_raises(portion, before, after) { after == before }
 
   has_one_tree(before, after)
 }

@@ -1,8 +1,8 @@
-fn left_half() -> Portion { Portion.of_halves(:everything, :nothing) }
+fn left_half() -> Portion { Portion.of_halves(:flat(true), :flat(false)) }
 fn pair(left: Count, right: Count) -> History { History.of_halves(:flat(left), :flat(right)) }
 
 test "what's wholly owned is flattened to its highest count" {
-  expect simplified(:everything, History.of_halves(pair(1, 4), :flat(2))) == :flat(4)
+  expect simplified(:flat(true), History.of_halves(pair(1, 4), :flat(2))) == :flat(4)
   expect simplified(left_half(), History.of_halves(pair(1, 4), :flat(2))) == pair(4, 2)
 }
 
@@ -12,12 +12,12 @@ test "an owned piece rises to meet its neighbor, but never falls to" {
 }
 
 test "one merger of pieces can lead to the next" {
-  three_quarters = Portion.of_halves(:everything, left_half())
+  three_quarters = Portion.of_halves(:flat(true), left_half())
   expect simplified(three_quarters, History.of_halves(:flat(0), pair(1, 3))) == :flat(3)
 }
 
 test "a piece that's only partly owned doesn't rise" {
-  expect simplified(Portion.of_halves(left_half(), :nothing), pair(1, 5)) == pair(1, 5)
+  expect simplified(Portion.of_halves(left_half(), :flat(false)), pair(1, 5)) == pair(1, 5)
 }
 
 test "an event that can simplify the tree does nothing more" {
@@ -25,7 +25,7 @@ test "an event that can simplify the tree does nothing more" {
 }
 
 test "otherwise it adds 1, and branches if it has to" {
-  expect advanced(:everything, :flat(7)) == :flat(8)
+  expect advanced(:flat(true), :flat(7)) == :flat(8)
   expect advanced(left_half(), :flat(7)) == pair(8, 7)
   expect advanced(left_half(), pair(8, 7)) == pair(9, 7)
 }
@@ -48,7 +48,7 @@ test "a count never wraps around" {
 
 test "a piece at the limit is passed over, even for one that needs a new branch" {
   largest = Int.max_value()
-  scattered = Portion.of_halves(:everything, left_half())
+  scattered = Portion.of_halves(:flat(true), left_half())
   expect advanced(scattered, pair(largest, 0)) == History.of_halves(:flat(largest), pair(1, 0))
   expect advanced(
     scattered,

@@ -25,10 +25,11 @@ import ./line { Point, max_levels }
 import ./notation
 import ./portion { Portion }
 import ./spelling
+import ./tree
 
 // One participant's clock: the portion of the line that it owns, and all that it has heard of.
 // A copy of a stamp owns the same portion, so only one of the copies may go on being used.
-pub type Stamp { portion: Portion, history: History } where portion is not :nothing
+pub type Stamp { portion: Portion, history: History } where portion is not :flat(false)
   // No stamp is too deep to be read back.
   claim @portion.depth() <= max_levels and @history.depth() <= max_levels
 
@@ -77,19 +78,19 @@ pub type ParseError = scan.ParseError
 pub fn Stamp.seed() -> Stamp {
   claim every point: Point { result.owns(point) and result.count_at(point) == 0 }
 
-  Stamp { portion: :everything, history: :flat(0) }
+  Stamp { portion: :flat(true), history: :flat(0) }
 }
 
 // Gives part of this stamp's portion to a new stamp, which has heard of the same events.
 pub fn Stamp.fork(edit self) -> Stamp fails TooSmallToFork {
-  claim fails == (old @portion.pieces() == 1 and old @portion.depth() == 50_000)
+  claim fails == (portion.pieces(old @portion) == 1 and old @portion.depth() == 50_000)
   claim if fails { self == old self }
 
   // It's only refused if every way of sharing out the portion would make a stamp too deep.
   claim if fails {
     every a: Portion {
       every b: Portion {
-        if @portion.is_shared_by(a, b) { max(a.depth(), b.depth()) > 50_000 }
+        if portion.is_shared_by(@portion, a, b) { max(a.depth(), b.depth()) > 50_000 }
       }
     }
   }
@@ -102,8 +103,11 @@ pub fn Stamp.fork(edit self) -> Stamp fails TooSmallToFork {
     }
   }
 
-  (kept, given) = @portion.divided()
-  if kept.is_deeper_than(max_levels) or given.is_deeper_than(max_levels) { fail TooSmallToFork {} }
+  (kept, given) = portion.divided(@portion)
+  if portion.is_deeper_than(kept, max_levels) or portion.is_deeper_than(given, max_levels) {
+    fail TooSmallToFork {}
+  }
+
   @portion = kept
   Stamp { portion: given, history: @history }
 }
@@ -141,7 +145,7 @@ pub fn Stamp.event(edit self) fails CountExhausted {
 
   proof portion.leaves_a_point(@portion)
   @history = event.advanced(@portion, @history)
-  proof history.has_one_tree(old @history, @history)
+  proof tree.has_one_tree(old @history, @history)
 }
 
 // Takes over the other stamp's portion, and all that it has heard of. That retires the other stamp,
@@ -156,8 +160,8 @@ pub fn Stamp.join(edit self, other: Stamp) fails Overlap {
     }
   }
 
-  @portion = @portion.united(other.portion) else fail Overlap {}
-  @history = @history.merged(other.history)
+  @portion = portion.united(@portion, other.portion) else fail Overlap {}
+  @history = history.merged(@history, other.history)
 }
 
 // Says whether this stamp has heard of less than the other (`:before`), more (`:after`), the same,
@@ -199,8 +203,8 @@ pub fn Stamp.observe(edit self, version: Version) fails VersionAhead {
     if @owns(point) { @count_at(point) == (old self).count_at(point) }
   }
 
-  if version.history.is_ahead_of(@history, @portion) { fail VersionAhead {} }
-  @history = @history.merged(version.history)
+  if history.is_ahead_of(version.history, @history, @portion) { fail VersionAhead {} }
+  @history = history.merged(@history, version.history)
 }
 
 // Lets an old copy, such as a restored backup, take the place of its original, by believing all of
@@ -211,7 +215,7 @@ pub fn Stamp.recover_from(edit self, version: Version) {
     @count_at(point) == max((old self).count_at(point), version.count_at(point))
   }
 
-  @history = @history.merged(version.history)
+  @history = history.merged(@history, version.history)
 }
 
 // Answers as `Stamp.compare` would have for the stamps that the two versions were taken from.
@@ -221,7 +225,7 @@ pub fn Version.compare(self, other: Version) -> Order {
   claim (result is :after | :equal)
     == every point: Point { @count_at(point) >= other.count_at(point) }
 
-  order(@history.is_within(other.history), other.history.is_within(@history))
+  order(history.is_within(@history, other.history), history.is_within(other.history, @history))
 }
 
 table order(is_within_other: Bool, includes_other: Bool) -> Order {
@@ -305,7 +309,7 @@ pub fn Stamp.parse(text: Str) -> Stamp fails ParseError {
 
   var input = scan.new(text)
   owned = notation.read_portion(edit input)
-  if owned is :nothing {
+  if owned is :flat(false) {
     fail input.error_at(0, "a stamp has to own some of the line")
   }
 
@@ -335,15 +339,15 @@ pub fn Version.parse(text: Str) -> Version fails ParseError {
 
 // The claims above are written in terms of these.
 
-internal spec fn Stamp.owns(self, point: Point) -> Bool { @portion.owns(point) }
+internal spec fn Stamp.owns(self, point: Point) -> Bool { @portion.at(point) }
 
-internal spec fn Stamp.count_at(self, point: Point) -> Int { @history.count_at(point) }
+internal spec fn Stamp.count_at(self, point: Point) -> Int { @history.at(point) }
 
-internal spec fn Version.count_at(self, point: Point) -> Int { @history.count_at(point) }
+internal spec fn Version.count_at(self, point: Point) -> Int { @history.at(point) }
 
 // Whether neither of the stamp's trees branches, as in "1:7".
 internal spec fn Stamp.is_smallest(self) -> Bool {
-  @portion is :everything and @history is :flat(_)
+  @portion is :flat(true) and @history is :flat(_)
 }
 
 internal proof fn owns_a_point(stamp: Stamp) {
@@ -360,6 +364,6 @@ internal proof fn has_one_form(a: Stamp, b: Stamp) {
     a == b
   }
 
-  portion.has_one_tree(a.portion, b.portion)
-  history.has_one_tree(a.history, b.history)
+  tree.has_one_tree(a.portion, b.portion)
+  tree.has_one_tree(a.history, b.history)
 }

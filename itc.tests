@@ -41,11 +41,11 @@ test "once everyone has rejoined, an event leaves a single count" {
 
   for other in others { first.join(other) }
   first.event()
-  expect first == Stamp { portion: :everything, history: :flat(5) }
+  expect first == Stamp { portion: :flat(true), history: :flat(5) }
 }
 
 test "an event that's refused changes nothing" {
-  var stamp = Stamp { portion: :everything, history: :flat(Int.max_value()) }
+  var stamp = Stamp { portion: :flat(true), history: :flat(Int.max_value()) }
   earlier = stamp
   expect stamp.event() fails CountExhausted {}
   expect stamp == earlier
@@ -145,7 +145,7 @@ test "the deepest stamp can still be forked if it has two pieces to share out" {
   // The pieces part at the first level, or at the last one that they can.
   (above, pieces) = each((0, "(" + one_piece(49_999) + ",1)"), (49_998, "((1,0),(0,1))"))
   original = Stamp.parse("(".repeat(above) + pieces + ",0)".repeat(above) + ":0")
-  expect original.portion.is_deeper_than(49_999)
+  expect portion.is_deeper_than(original.portion, 49_999)
 
   var parent = copy original
   child = parent.fork()

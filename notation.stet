@@ -6,6 +6,7 @@ import scan { Scanner }
 import ./history { Count, History }
 import ./line { max_levels }
 import ./portion { Portion }
+import ./tree { Tree }
 import ./spelling { after_count, after_history, after_portion, history_text, portion_text }
 
 const digits = ascii_set("0123456789")
@@ -15,8 +16,8 @@ pub fn write_portion(edit out: Text, portion: Portion) {
   claim out == old out + portion_text(portion)
 
   match portion {
-    :nothing => out.push('0')
-    :everything => out.push('1')
+    :flat(false) => out.push('0')
+    :flat(true) => out.push('1')
     :split(halves) => {
       out.push('(')
       write_portion(edit out, halves.left)
@@ -53,8 +54,8 @@ pub fn read_portion(edit input: Scanner, levels: Size = max_levels) -> Portion {
 
   decreases levels
 
-  if eat_token(edit input, "0") { return :nothing }
-  if eat_token(edit input, "1") { return :everything }
+  if eat_token(edit input, "0") { return :flat(false) }
+  if eat_token(edit input, "1") { return :flat(true) }
   if not eat_token(edit input, "(") { fail input.error("expected 0, 1 or (") }
   if levels == 0 { fail too_deep(input) }
 

@@ -9,8 +9,8 @@ pub spec fn portion_text(portion: Portion) -> [u8] {
   claim every byte in result { byte < 128 }
 
   match portion {
-    :nothing => "0"
-    :everything => "1"
+    :flat(false) => "0"
+    :flat(true) => "1"
     :split(halves) => "(" + portion_text(halves.left) + "," + portion_text(halves.right) + ")"
   }
 }
@@ -44,8 +44,8 @@ pub spec fn after_count(text: [u8], count: Count) -> [u8]? {
 
 pub spec fn after_portion(text: [u8], portion: Portion) -> [u8]? {
   match portion {
-    :nothing => after_byte(text, '0')
-    :everything => after_byte(text, '1')
+    :flat(false) => after_byte(text, '0')
+    :flat(true) => after_byte(text, '1')
     :split(halves) => {
       after_left = try after_portion(try after_byte(text, '('), halves.left)
       after_right = try after_portion(try after_byte(after_left, ','), halves.right)
