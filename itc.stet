@@ -19,13 +19,13 @@ pub module
 must only panic explicitly
 
 import scan
-import ./event
-import ./history { History }
+import ./model/event
+import ./model/history { History }
 import ./line { Point, max_levels }
-import ./notation
-import ./portion { Portion }
-import ./spelling
-import ./tree
+import ./model/notation
+import ./model/portion { Portion }
+import ./model/spelling
+import ./model/tree
 
 // One participant's clock: the portion of the line that it owns, and all that it has heard of.
 // A copy of a stamp owns the same portion, so only one of the copies may go on being used.

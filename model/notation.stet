@@ -4,7 +4,7 @@ must only panic explicitly
 
 import scan { Scanner }
 import ./history { Count, History }
-import ./line { max_levels }
+import ../line { max_levels }
 import ./portion { Portion }
 import ./tree { Tree }
 import ./spelling { after_count, after_history, after_portion, history_text, portion_text }

@@ -2,7 +2,7 @@
 
 must only panic explicitly
 
-import ./line { Point }
+import ../line { Point }
 
 pub type Tree<T: Plain + Equal> = flat(T) | split(Frozen<Halves<T>>)
 

@@ -4,7 +4,7 @@
 must only panic explicitly
 
 import ./history { Count, History, highest, is_at_most }
-import ./line { Point, max_levels }
+import ../line { Point, max_levels }
 import ./portion { Portion, leaves_a_point }
 import ./tree { Tree, by_halves, has_one_tree }
 

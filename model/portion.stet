@@ -2,7 +2,7 @@
 
 must only panic explicitly
 
-import ./line { Point }
+import ../line { Point }
 import ./tree { Tree, by_halves }
 
 // A piece is true if it's owned.

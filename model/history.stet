@@ -2,7 +2,7 @@
 
 must only panic explicitly
 
-import ./line { Point }
+import ../line { Point }
 import ./portion { Portion }
 import ./tree { Tree, by_halves }
 
