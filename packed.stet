@@ -106,6 +106,15 @@ pub fn Builder.left_leaf(self) -> T? {
 // Removes that leaf and its branch, so that the next subtree takes the place of both halves.
 pub fn Builder.remove_left_leaf(edit self) { @nodes.truncate(@nodes.size - 2) }
 
+// Puts a subtree in place of one of a finished tree's leaves. It mustn't be like its new neighbor.
+pub fn Builder.replace_leaf(edit self, at: Size, subtree: [Node<T>]) {
+  if subtree is [only] {
+    @nodes[at] = only
+  } else {
+    @nodes = @nodes[..at] + subtree + @nodes[at + 1..]
+  }
+}
+
 pub fn Builder.finish(take self) -> Packed<T> {
   Packed { storage: if @nodes is [only] { :one([only]) } else { :many(Frozen.of(@nodes)) } }
 }
