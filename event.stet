@@ -1,0 +1,139 @@
+// How an event changes a history. It has to raise some count in its stamp's portion, and may raise
+// any of them by any amount, so it uses that freedom to keep the tree small.
+
+must only panic explicitly
+
+import ./history { History }
+import ./model/history as model { Count }
+import ./packed { Builder, Packed, View }
+import ./portion { Portion, painted }
+
+// Every count in a stamp's portion is already the largest Int. Only counts that were read from
+// outside are likely to be so high.
+pub data CountExhausted {}
+
+CountExhausted is Shown {
+  fn text(self) -> Text { "a count in the stamp's portion can't go any higher" }
+}
+
+// Returns the history after one more event.
+pub fn advanced(portion: Portion, history: History) -> History fails CountExhausted {
+  var out = simplified(portion, history)
+  if out.nodes.size == history.view().nodes.size {
+    growth = cheapest_growth(portion, history) else fail CountExhausted {}
+    out.replace_leaf(growth.at, growth.subtree.view().nodes)
+  }
+
+  out.finish()
+}
+
+// Raises counts in the portion wherever that lets two pieces become one.
+fn simplified(portion: Portion, history: History) -> Builder<Count> {
+  var owned = portion.cursor(), counts = history.cursor()
+  var out = Builder<Count>.new(history.view().nodes.size), owned_lefts = List<Bool>()
+  while not owned.is_done() {
+    if owned.node() is :branch and counts.node() is :branch {
+      out.add_branch()
+      owned.enter()
+      counts.enter()
+      continue
+    }
+
+    is_owned = owned.node() is :leaf(true)
+    is_piece = is_owned or counts.node() is :leaf(_)
+    _ = owned.pass()
+    subtree = counts.pass()
+    if is_piece {
+      add_piece(edit out, edit owned_lefts, highest(subtree), is_owned)
+    } else {
+      out.add(subtree)
+      owned_lefts.clear()
+    }
+  }
+
+  out
+}
+
+// Adds a leaf, and makes it one with the leaf to its left if the lower of them is wholly owned, and
+// so can rise. `owned_lefts` says which are, of the left halves that could still become one with
+// their right halves. None of them can once a branch has been kept.
+inline fn add_piece(
+  edit out: Builder<Count>,
+  edit owned_lefts: List<Bool>,
+  count: Count,
+  is_owned: Bool,
+) {
+  var level = count, can_rise = is_owned
+  while out.left_leaf() is some(left) {
+    left_can_rise = owned_lefts.pop() == true
+    if (left < level and not left_can_rise) or (level < left and not can_rise) { break }
+    out.remove_left_leaf()
+    level = max(left, level)
+    can_rise = false
+  }
+
+  if out.nodes.last() is some(:branch) { owned_lefts.push(can_rise) } else { owned_lefts.clear() }
+  out.add_leaf(level)
+}
+
+fn highest(counts: View<Count>) -> Count {
+  var top: Count = 0
+  for node in counts.nodes {
+    if node is :leaf(count) { top = max(top, count) }
+  }
+
+  top
+}
+
+// What takes the place of the leaf at that index, when one of its pieces is raised by 1.
+type Growth { at: Size, subtree: History }
+
+// Finds the piece of the portion that needs the fewest new branches, of those that can go higher.
+// In a tie, it's the one that's furthest right.
+fn cheapest_growth(portion: Portion, history: History) -> Growth? {
+  var owned = portion.cursor(), counts = history.cursor(), best: Growth? = none
+  while not owned.is_done() {
+    if owned.node() is :branch and counts.node() is :branch {
+      owned.enter()
+      counts.enter()
+      continue
+    }
+
+    part = owned.pass()
+    if counts.node() is :leaf(count) and grown_leaf(part, count) is some(subtree) {
+      is_worse = best is some(rival) and rival.subtree.view().nodes.size < subtree.view().nodes.size
+      if not is_worse { best = Growth { at: counts.at, subtree } }
+    }
+
+    _ = counts.pass()
+  }
+
+  best
+}
+
+// Returns what a leaf becomes when the largest piece that's owned of it is raised by 1.
+inline fn grown_leaf(part: View<Bool>, count: Count) -> History? {
+  raised: Count = try count.checked_add(1)
+  if part.nodes is [:leaf(is_owned)] {
+    return if is_owned { Packed.flat(raised) } else { none }
+  }
+
+  at = try largest_piece(part)
+  painted(part, at, at + 1, raised, count)
+}
+
+// Returns the index of the piece that's the fewest levels down, and of those the furthest right.
+fn largest_piece(portion: View<Bool>) -> Size? {
+  var cursor = portion.cursor(), levels: List<Int> = [0], best: (Size, Int)? = none
+  while levels.pop() is some(level) {
+    if cursor.node() is :leaf(is_owned) {
+      if is_owned and not (best is some((_, least)) and least < level) { best = (cursor.at, level) }
+      _ = cursor.pass()
+    } else {
+      cursor.enter()
+      levels.extend([level + 1, level + 1])
+    }
+  }
+
+  (try best).0
+}

@@ -1,0 +1,61 @@
+import ./notation { counts, owned, written }
+
+const largest = Int.max_value()
+
+fn simpler(portion: Str, history: Str) -> Text {
+  written(simplified(owned(portion), counts(history)).finish())
+}
+
+fn later(portion: Str, history: Str) -> Text { written(advanced(owned(portion), counts(history))) }
+
+test "what's wholly owned is flattened to its highest count" {
+  expect simpler("1", "((1,4),2)") == "4"
+  expect simpler("(1,0)", "((1,4),2)") == "(4,2)"
+}
+
+test "an owned piece rises to meet its neighbor, but never falls to" {
+  expect simpler("(1,0)", "(1,5)") == "5"
+  expect simpler("(1,0)", "(5,1)") == "(5,1)"
+}
+
+test "one merger of pieces can lead to the next" {
+  expect simpler("(1,(1,0))", "(0,(1,3))") == "3"
+  expect simpler("(1,(0,(0,1)))", "(0,(3,(3,1)))") == "3"
+}
+
+test "a piece that's only partly owned doesn't rise" {
+  expect simpler("((1,0),0)", "(1,5)") == "(1,5)"
+  expect simpler("((1,0),0)", "((0,1),5)") == "(1,5)"
+}
+
+test "an event that can simplify the tree does nothing more" {
+  expect later("(1,0)", "(1,5)") == "5"
+}
+
+test "otherwise it adds 1, and branches if it has to" {
+  expect later("1", "7") == "8"
+  expect later("(1,0)", "7") == "(8,7)"
+  expect later("(1,0)", "(8,7)") == "(9,7)"
+}
+
+test "it prefers the piece that already has a count of its own" {
+  expect later("((1,0),(1,0))", "((1,0),0)") == "((2,0),0)"
+  expect later("((1,0),(1,0))", "(0,(1,0))") == "(0,(2,0))"
+}
+
+test "otherwise it prefers the largest piece, and then the one that's furthest right" {
+  expect later("(1,(1,0))", "0") == "(1,0)"
+  expect later("((1,0),(1,0))", "0") == "(0,(1,0))"
+  expect later("((1,0),(1,0))", "(5,0)") == "(5,(1,0))"
+}
+
+test "a count never wraps around" {
+  expect later("(1,0)", "({largest - 1},0)") == "({largest},0)"
+  expect later("(1,0)", "({largest},0)") fails CountExhausted {}
+  expect later("(1,0)", "(0,{largest})") == "{largest}"
+}
+
+test "a piece at the limit is passed over, even for one that needs a new branch" {
+  expect later("(1,(1,0))", "({largest},0)") == "({largest},(1,0))"
+  expect later("(1,(1,0))", "({largest},({largest},0))") fails CountExhausted {}
+}
