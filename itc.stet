@@ -19,26 +19,29 @@ pub module
 must only panic explicitly
 
 import scan
-import ./model/event
-import ./model/history { History }
+import ./event
+import ./history { History }
 import ./line { Point, max_levels }
-import ./model/notation
-import ./model/portion { Portion }
+import ./model/event as events { is_event, is_exhausted }
+import ./model/history as histories { Count }
+import ./model/portion as portions { is_shared_by, pieces }
 import ./model/spelling
-import ./model/tree
+import ./model/tree { Tree }
+import ./notation
+import ./portion { Portion }
 
 // One participant's clock: the portion of the line that it owns, and all that it has heard of.
 // A copy of a stamp owns the same portion, so only one of the copies may go on being used.
-pub type Stamp { portion: Portion, history: History } where portion is not :flat(false)
+pub type Stamp { portion: Portion, history: History } where portion.value() != false
   // No stamp is too deep to be read back.
-  claim @portion.depth() <= max_levels and @history.depth() <= max_levels
+  claim @portion.tree().depth() <= max_levels and @history.tree().depth() <= max_levels
 
 pub Stamp is Equal
 
 // What a stamp had heard of at some moment. It owns nothing, so it's safe to copy, to keep with the
 // data that it describes, and to send to anyone.
 pub type Version { history: History }
-  claim @history.depth() <= max_levels
+  claim @history.tree().depth() <= max_levels
 
 pub Version is Equal
 
@@ -78,19 +81,19 @@ pub type ParseError = scan.ParseError
 pub fn Stamp.seed() -> Stamp {
   claim every point: Point { result.owns(point) and result.count_at(point) == 0 }
 
-  Stamp { portion: :flat(true), history: :flat(0) }
+  Stamp { portion: Portion.flat(true), history: History.flat(0) }
 }
 
 // Gives part of this stamp's portion to a new stamp, which has heard of the same events.
 pub fn Stamp.fork(edit self) -> Stamp fails TooSmallToFork {
-  claim fails == (portion.pieces(old @portion) == 1 and old @portion.depth() == 50_000)
+  claim fails == (pieces(old @portion.tree()) == 1 and old @portion.tree().depth() == 50_000)
   claim if fails { self == old self }
 
   // It's only refused if every way of sharing out the portion would make a stamp too deep.
   claim if fails {
-    every a: Portion {
-      every b: Portion {
-        if portion.is_shared_by(@portion, a, b) { max(a.depth(), b.depth()) > 50_000 }
+    every a: Tree<Bool> {
+      every b: Tree<Bool> {
+        if is_shared_by(@portion.tree(), a, b) { max(a.depth(), b.depth()) > 50_000 }
       }
     }
   }
@@ -103,11 +106,7 @@ pub fn Stamp.fork(edit self) -> Stamp fails TooSmallToFork {
     }
   }
 
-  (kept, given) = portion.divided(@portion)
-  if portion.is_deeper_than(kept, max_levels) or portion.is_deeper_than(given, max_levels) {
-    fail TooSmallToFork {}
-  }
-
+  (kept, given) = portion.divided(@portion, max_levels) else fail TooSmallToFork {}
   @portion = kept
   Stamp { portion: given, history: @history }
 }
@@ -115,8 +114,13 @@ pub fn Stamp.fork(edit self) -> Stamp fails TooSmallToFork {
 // Records a change, which makes this stamp strictly later than it was.
 pub fn Stamp.event(edit self) fails CountExhausted {
   claim @portion == old @portion
-  claim if fails { self == old self and event.is_exhausted(@portion, @history) }
-  claim if succeeds { event.is_event(@portion, old @history, @history) }
+  claim if fails {
+    self == old self and is_exhausted(@portion.tree(), @history.tree())
+  }
+
+  claim if succeeds {
+    is_event(@portion.tree(), old @history.tree(), @history.tree())
+  }
 
   claim if succeeds {
     any point: Point { @count_at(point) > (old self).count_at(point) }
@@ -124,7 +128,7 @@ pub fn Stamp.event(edit self) fails CountExhausted {
 
   // It's only refused if there's no way to make the stamp later.
   claim if fails {
-    every other: History { not event.is_event(@portion, @history, other) }
+    every other: Tree<Count> { not is_event(@portion.tree(), @history.tree(), other) }
   }
 
   // Counts aren't used up any faster than events happen.
@@ -136,16 +140,18 @@ pub fn Stamp.event(edit self) fails CountExhausted {
 
   // No event could have left a smaller tree.
   claim if succeeds {
-    every other: History {
-      if event.is_event(@portion, old @history, other) { @history.size() <= other.size() }
+    every other: Tree<Count> {
+      if is_event(@portion.tree(), old @history.tree(), other) {
+        @history.tree().size() <= other.size()
+      }
     }
   }
 
   claim if succeeds and every point: Point { @owns(point) } { @is_smallest() }
 
-  proof portion.leaves_a_point(@portion)
+  proof portions.leaves_a_point(@portion.tree())
   @history = event.advanced(@portion, @history)
-  proof tree.has_one_tree(old @history, @history)
+  proof tree.has_one_tree(old @history.tree(), @history.tree())
 }
 
 // Takes over the other stamp's portion, and all that it has heard of. That retires the other stamp,
@@ -243,16 +249,16 @@ pub Stamp is Shown, FromText {
   spec fn printed(self) -> List<u8> {
     claim is_utf8(result) by { utf8_ascii(result) }
 
-    spelling.portion_text(@portion) + ":" + spelling.history_text(@history)
+    spelling.portion_text(@portion.tree()) + ":" + spelling.history_text(@history.tree())
   }
 
   fn text(self) -> Text {
     claim result == @printed()
 
     var out = ""
-    notation.write_portion(edit out, @portion)
+    notation.write_tree(edit out, @portion)
     out.push(':')
-    notation.write_history(edit out, @history)
+    notation.write_tree(edit out, @history)
     out
   }
 
@@ -271,14 +277,14 @@ pub Version is Shown, FromText {
   spec fn printed(self) -> List<u8> {
     claim is_utf8(result) by { utf8_ascii(result) }
 
-    spelling.history_text(@history)
+    spelling.history_text(@history.tree())
   }
 
   fn text(self) -> Text {
     claim result == @printed()
 
     var out = ""
-    notation.write_history(edit out, @history)
+    notation.write_tree(edit out, @history)
     out
   }
 
@@ -299,22 +305,29 @@ pub fn Stamp.parse(text: Str) -> Stamp fails ParseError {
 
   prove every stamp: Stamp {
     if text == stamp.printed() {
-      spelling.after_portion(text, stamp.portion) == ":" + spelling.history_text(stamp.history)
-        and spelling.after_history(spelling.history_text(stamp.history), stamp.history) == ""
+      spelling.after_portion(text, stamp.portion.tree())
+          == ":" + spelling.history_text(stamp.history.tree())
+        and spelling.after_history(
+          spelling.history_text(stamp.history.tree()),
+          stamp.history.tree(),
+        ) == ""
     }
   } by {
-    spelling.portion_is_found(stamp.portion, ":" + spelling.history_text(stamp.history))
-    spelling.history_is_found(stamp.history, "")
+    spelling.portion_is_found(
+      stamp.portion.tree(),
+      ":" + spelling.history_text(stamp.history.tree()),
+    )
+    spelling.history_is_found(stamp.history.tree(), "")
   }
 
   var input = scan.new(text)
-  owned = notation.read_portion(edit input)
-  if owned is :flat(false) {
+  owned = notation.read_tree<Bool>(edit input)
+  if owned.value() == false {
     fail input.error_at(0, "a stamp has to own some of the line")
   }
 
   notation.expect_token(edit input, ":")
-  counts = notation.read_history(edit input)
+  counts = notation.read_tree<Count>(edit input)
   input.expect_end()
   Stamp { portion: owned, history: counts }
 }
@@ -326,34 +339,34 @@ pub fn Version.parse(text: Str) -> Version fails ParseError {
   }
 
   prove every version: Version {
-    if text == version.printed() { spelling.after_history(text, version.history) == "" }
+    if text == version.printed() { spelling.after_history(text, version.history.tree()) == "" }
   } by {
-    spelling.history_is_found(version.history, "")
+    spelling.history_is_found(version.history.tree(), "")
   }
 
   var input = scan.new(text)
-  counts = notation.read_history(edit input)
+  counts = notation.read_tree<Count>(edit input)
   input.expect_end()
   Version { history: counts }
 }
 
 // The claims above are written in terms of these.
 
-internal spec fn Stamp.owns(self, point: Point) -> Bool { @portion.at(point) }
+internal spec fn Stamp.owns(self, point: Point) -> Bool { @portion.tree().at(point) }
 
-internal spec fn Stamp.count_at(self, point: Point) -> Int { @history.at(point) }
+internal spec fn Stamp.count_at(self, point: Point) -> Int { @history.tree().at(point) }
 
-internal spec fn Version.count_at(self, point: Point) -> Int { @history.at(point) }
+internal spec fn Version.count_at(self, point: Point) -> Int { @history.tree().at(point) }
 
 // Whether neither of the stamp's trees branches, as in "1:7".
 internal spec fn Stamp.is_smallest(self) -> Bool {
-  @portion is :flat(true) and @history is :flat(_)
+  @portion.tree() is :flat(true) and @history.tree() is :flat(_)
 }
 
 internal proof fn owns_a_point(stamp: Stamp) {
   claim any point: Point { stamp.owns(point) }
 
-  portion.owns_a_point(stamp.portion)
+  portions.owns_a_point(stamp.portion.tree())
 }
 
 // Stamps that own the same points and have the same counts are the same value.
@@ -364,6 +377,6 @@ internal proof fn has_one_form(a: Stamp, b: Stamp) {
     a == b
   }
 
-  tree.has_one_tree(a.portion, b.portion)
-  tree.has_one_tree(a.history, b.history)
+  tree.has_one_tree(a.portion.tree(), b.portion.tree())
+  tree.has_one_tree(a.history.tree(), b.history.tree())
 }

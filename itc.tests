@@ -1,3 +1,13 @@
+import ./packed { pack }
+
+type OwnedTree = Tree<Bool> where it is not :flat(false)
+
+test "any stamp or version reads back" (owned: OwnedTree, counts: Tree<Count>) {
+  stamp = Stamp { portion: pack(owned), history: pack(counts) }
+  expect Stamp.parse("{stamp}") == stamp
+  expect Version.parse("{stamp.version()}") == stamp.version()
+}
+
 test "all four answers" {
   var laptop = Stamp.seed()
   var phone = laptop.fork()
@@ -41,11 +51,11 @@ test "once everyone has rejoined, an event leaves a single count" {
 
   for other in others { first.join(other) }
   first.event()
-  expect first == Stamp { portion: :flat(true), history: :flat(5) }
+  expect first == Stamp.parse("1:5")
 }
 
 test "an event that's refused changes nothing" {
-  var stamp = Stamp { portion: :flat(true), history: :flat(Int.max_value()) }
+  var stamp = Stamp.parse("1:{Int.max_value()}")
   earlier = stamp
   expect stamp.event() fails CountExhausted {}
   expect stamp == earlier
@@ -127,6 +137,16 @@ test "a join isn't refused for being ahead" {
 
 fn one_piece(levels: Size) -> Text { "(".repeat(levels) + "1" + ",0)".repeat(levels) }
 
+fn depth_of(text: Str) -> Int {
+  var level = 0, deepest = 0
+  for byte in text.bytes {
+    if byte == '(' { level += 1 } else if byte == ')' { level -= 1 }
+    deepest = max(deepest, level)
+  }
+
+  deepest
+}
+
 test "a fork is refused only where its stamps would be too deep to read back" {
   var stamp = Stamp.parse(one_piece(49_999) + ":0")
   other = stamp.fork()
@@ -145,7 +165,7 @@ test "the deepest stamp can still be forked if it has two pieces to share out" {
   // The pieces part at the first level, or at the last one that they can.
   (above, pieces) = each((0, "(" + one_piece(49_999) + ",1)"), (49_998, "((1,0),(0,1))"))
   original = Stamp.parse("(".repeat(above) + pieces + ",0)".repeat(above) + ":0")
-  expect portion.is_deeper_than(original.portion, 49_999)
+  expect depth_of("{original}") == 50_000
 
   var parent = copy original
   child = parent.fork()

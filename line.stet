@@ -1,8 +1,7 @@
 // The line that stamps divide among themselves.
 
-// How many times the line may be halved, which is how deep a tree may be. Every operation recurses
-// over its trees, and a native program's stack holds over twice this many levels. JavaScript's and
-// Wasm's hold far fewer, which is an open question in NOTES.md.
+// How many times the line may be halved, which is how deep a tree may be. Nothing recurses over a
+// tree, so this doesn't depend on the size of any stack.
 pub const max_levels = 50_000
 
 // A point is found by halving the line again and again, and then taking the start of the piece

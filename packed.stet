@@ -6,10 +6,15 @@
 
 must only panic explicitly
 
+import ./model/layout { first_tree, nodes_of }
+import ./model/tree { Tree }
+
 pub type Node<T: Plain + Equal> = branch | leaf(T)
 
 // Two leaves with the same value are never kept as a branch's halves, so `==` compares the values.
 pub type Packed<T: Plain + Equal> { storage: Storage<T> }
+  claim first_tree(@storage.nodes()) is some(tree) and @storage.nodes() == nodes_of(tree)
+  claim @storage is :one(_) or @storage.nodes().size > 1
 
 Packed is Equal
 
@@ -22,6 +27,9 @@ fn Storage.nodes(self) -> [Node<T>] {
     :many(nodes) => nodes.value[..]
   }
 }
+
+// The claims of the code that uses a packed tree are written in terms of this.
+pub spec fn Packed.tree(self) -> Tree<T> { first_tree(@storage.nodes()) else never }
 
 pub fn Packed.flat(value: T) -> Packed<T> { Packed { storage: :one([:leaf(value)]) } }
 

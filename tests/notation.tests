@@ -10,11 +10,6 @@ test "stamps are written as their two trees" {
   expect "{laptop}" == "(1,0):0" and "{phone}" == "(0,1):(0,1)" and "{phone.version()}" == "(0,1)"
 }
 
-test "any stamp or version reads back" (stamp: Stamp) {
-  expect Stamp.parse("{stamp}") == stamp
-  expect Version.parse("{stamp.version()}") == stamp.version()
-}
-
 test "the largest count reads back" {
   text = "(1,(0,1)):(9223372036854775807,(0,12))"
   expect "{Stamp.parse(text)}" == text
