@@ -17,30 +17,44 @@ CountExhausted is Shown {
 }
 
 // Returns the history after one more event.
-pub fn advanced(portion: Portion, history: History) -> History fails CountExhausted {
+pub inline fn advanced(portion: Portion, history: History) -> History fails CountExhausted {
+  if portion.pair() is some(owns) and history.pair() is some(counts) {
+    return advanced_pair(owns, counts)
+  }
+
   var out = simplified(portion, history)
-  if out.nodes.size == history.view().nodes.size {
+  if out.nodes.size == history.view().size() {
     growth = cheapest_growth(portion, history) else fail CountExhausted {}
-    out.replace_leaf(growth.at, growth.subtree.view().nodes)
+    out.replace_leaf(growth.at, growth.subtree.view())
   }
 
   out.finish()
 }
 
+inline fn advanced_pair(owns: (Bool, Bool), counts: (Count, Count)) -> History
+    fails CountExhausted {
+  (left, right) = counts
+  if (owns.0 and left < right) or (owns.1 and right < left) { return Packed.flat(max(left, right)) }
+  History.of_pair(
+    left.checked_add(Int(owns.0)) else fail CountExhausted {},
+    right.checked_add(Int(owns.1)) else fail CountExhausted {},
+  )
+}
+
 // Raises counts in the portion wherever that lets two pieces become one.
 fn simplified(portion: Portion, history: History) -> Builder<Count> {
   var owned = portion.cursor(), counts = history.cursor()
-  var out = Builder<Count>.new(history.view().nodes.size), owned_lefts = List<Bool>()
+  var out = Builder<Count>.new(history.view().size()), owned_lefts = List<Bool>()
   while not owned.is_done() {
-    if owned.node() is :branch and counts.node() is :branch {
+    if owned.node is :branch and counts.node is :branch {
       out.add_branch()
       owned.enter()
       counts.enter()
       continue
     }
 
-    is_owned = owned.node() is :leaf(true)
-    is_piece = is_owned or counts.node() is :leaf(_)
+    is_owned = owned.node is :leaf(true)
+    is_piece = is_owned or counts.node is :leaf(_)
     _ = owned.pass()
     subtree = counts.pass()
     if is_piece {
@@ -77,8 +91,8 @@ inline fn add_piece(
 }
 
 fn highest(counts: View<Count>) -> Count {
-  var top: Count = 0
-  for node in counts.nodes {
+  var top: Count = if counts.top is :leaf(count) { count } else { 0 }
+  for node in counts.below {
     if node is :leaf(count) { top = max(top, count) }
   }
 
@@ -93,15 +107,15 @@ type Growth { at: Size, subtree: History }
 fn cheapest_growth(portion: Portion, history: History) -> Growth? {
   var owned = portion.cursor(), counts = history.cursor(), best: Growth? = none
   while not owned.is_done() {
-    if owned.node() is :branch and counts.node() is :branch {
+    if owned.node is :branch and counts.node is :branch {
       owned.enter()
       counts.enter()
       continue
     }
 
     part = owned.pass()
-    if counts.node() is :leaf(count) and grown_leaf(part, count) is some(subtree) {
-      is_worse = best is some(rival) and rival.subtree.view().nodes.size < subtree.view().nodes.size
+    if counts.node is :leaf(count) and grown_leaf(part, count) is some(subtree) {
+      is_worse = best is some(rival) and rival.subtree.view().size() < subtree.view().size()
       if not is_worse { best = Growth { at: counts.at, subtree } }
     }
 
@@ -114,19 +128,19 @@ fn cheapest_growth(portion: Portion, history: History) -> Growth? {
 // Returns what a leaf becomes when the largest piece that's owned of it is raised by 1.
 inline fn grown_leaf(part: View<Bool>, count: Count) -> History? {
   raised: Count = try count.checked_add(1)
-  if part.nodes is [:leaf(is_owned)] {
+  if part.top is :leaf(is_owned) {
     return if is_owned { Packed.flat(raised) } else { none }
   }
 
   at = try largest_piece(part)
-  painted(part, at, at + 1, raised, count)
+  painted(part, at, at + 1, (raised, raised), count)
 }
 
 // Returns the index of the piece that's the fewest levels down, and of those the furthest right.
 fn largest_piece(portion: View<Bool>) -> Size? {
   var cursor = portion.cursor(), levels: List<Int> = [0], best: (Size, Int)? = none
   while levels.pop() is some(level) {
-    if cursor.node() is :leaf(is_owned) {
+    if cursor.node is :leaf(is_owned) {
       if is_owned and not (best is some((_, least)) and least < level) { best = (cursor.at, level) }
       _ = cursor.pass()
     } else {

@@ -12,9 +12,11 @@ pub type History = Packed<Count>
 
 // Whether the other history has heard of everything that this one has.
 pub fn is_within(history: History, other: History) -> Bool {
+  if history.pair() is some(a) and other.pair() is some(b) { return a.0 <= b.0 and a.1 <= b.1 }
+
   var ours = history.cursor(), theirs = other.cursor()
   while not ours.is_done() {
-    if ours.node() is :leaf(our_count) and theirs.node() is :leaf(their_count) {
+    if ours.node is :leaf(our_count) and theirs.node is :leaf(their_count) {
       if our_count > their_count { return false }
       _ = (ours.pass(), theirs.pass())
     } else {
@@ -27,10 +29,14 @@ pub fn is_within(history: History, other: History) -> Bool {
 }
 
 // Whether this history has a higher count than the other, anywhere in the portion.
-pub fn is_ahead_of(history: History, other: History, portion: Portion) -> Bool {
+pub inline fn is_ahead_of(history: History, other: History, portion: Portion) -> Bool {
+  if history.pair() is some(a) and other.pair() is some(b) and portion.pair() is some(owns) {
+    return (owns.0 and a.0 > b.0) or (owns.1 and a.1 > b.1)
+  }
+
   var ours = history.cursor(), theirs = other.cursor(), owned = portion.cursor()
   while not owned.is_done() {
-    match (owned.node(), ours.node(), theirs.node()) {
+    match (owned.node, ours.node, theirs.node) {
       (:leaf(true), :leaf(our_count), :leaf(their_count)) if our_count > their_count => return true
       (:leaf(false), _, _) | (:leaf(true), :leaf(_), :leaf(_)) =>
         _ = (owned.pass(), ours.pass(), theirs.pass())
@@ -46,11 +52,15 @@ pub fn is_ahead_of(history: History, other: History, portion: Portion) -> Bool {
 }
 
 // Returns all that either history has heard of.
-pub fn merged(history: History, other: History) -> History {
+pub inline fn merged(history: History, other: History) -> History {
+  if history.pair() is some(a) and other.pair() is some(b) {
+    return Packed.of_pair(max(a.0, b.0), max(a.1, b.1))
+  }
+
   var ours = history.cursor(), theirs = other.cursor()
-  var out = Builder<Count>.new(history.view().nodes.size + other.view().nodes.size)
+  var out = Builder<Count>.new(history.view().size() + other.view().size())
   while not ours.is_done() {
-    if ours.node() is :leaf(our_count) and theirs.node() is :leaf(their_count) {
+    if ours.node is :leaf(our_count) and theirs.node is :leaf(their_count) {
       out.add_leaf(max(our_count, their_count))
       _ = (ours.pass(), theirs.pass())
     } else {

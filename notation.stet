@@ -5,7 +5,7 @@ must only panic explicitly
 import scan { ParseError, Scanner }
 import ./line { max_levels }
 import ./model/history { Count }
-import ./packed { Builder, Packed }
+import ./packed { Builder, Node, Packed }
 
 const digits = ascii_set("0123456789")
 const spaces = ascii_set(" \t\n\r\u{c}")
@@ -46,16 +46,24 @@ type Side = left | right
 
 pub fn write_tree<T: Leaf + Plain + Equal>(edit out: Text, tree: Packed<T>) {
   var open = List<Side>()
-  for node in tree.view().nodes {
-    match node {
-      :branch => {
-        out.push('(')
-        open.push(:left)
-      }
-      :leaf(value) => {
-        value.write(edit out)
-        write_ending(edit out, edit open)
-      }
+  view = tree.view()
+  write_node(edit out, edit open, view.top)
+  for node in view.below { write_node(edit out, edit open, node) }
+}
+
+inline fn write_node<T: Leaf + Plain + Equal>(
+  edit out: Text,
+  edit open: List<Side>,
+  node: Node<T>,
+) {
+  match node {
+    :branch => {
+      out.push('(')
+      open.push(:left)
+    }
+    :leaf(value) => {
+      value.write(edit out)
+      write_ending(edit out, edit open)
     }
   }
 }

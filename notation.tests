@@ -19,8 +19,8 @@ pub fn written<T: Leaf + Plain + Equal>(tree: Packed<T>) -> Text {
 }
 
 test "a leaf closes as many branches as it completes" {
-  expect counts("((1,(2,3)),4)").view().nodes
-    == [:branch, :branch, :leaf(1), :branch, :leaf(2), :leaf(3), :leaf(4)]
+  expect counts("((1,(2,3)),4)").view().below
+    == [:branch, :leaf(1), :branch, :leaf(2), :leaf(3), :leaf(4)]
 
   expect written(counts("((1,(2,3)),(4,(5,5)))")) == "((1,(2,3)),(4,5))"
 }

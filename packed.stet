@@ -14,70 +14,105 @@ pub type Node<T: Plain + Equal> = branch | leaf(T)
 // Two leaves with the same value are never kept as a branch's halves, so `==` compares the values.
 pub type Packed<T: Plain + Equal> { storage: Storage<T> }
   claim first_tree(@storage.nodes()) is some(tree) and @storage.nodes() == nodes_of(tree)
-  claim @storage is :one(_) or @storage.nodes().size > 1
 
 Packed is Equal
 
 // A lone leaf needs no allocation, and the copies of a larger tree share one list.
-type Storage<T: Plain + Equal> = one([Node<T>; 1]) | many(Frozen<List<Node<T>>>)
+type Storage<T: Plain + Equal> = one(T) | many(Frozen<Branched<T>>)
+type Branched<T: Plain + Equal> = List<Node<T>> where it.size > 1
 
-fn Storage.nodes(self) -> [Node<T>] {
+spec fn Storage.nodes(self) -> [Node<T>] {
   match self {
-    :one(nodes) => nodes[..]
-    :many(nodes) => nodes.value[..]
+    :one(value) => [:leaf(value)]
+    :many(nodes) => nodes.value
   }
 }
 
 // The claims of the code that uses a packed tree are written in terms of this.
 pub spec fn Packed.tree(self) -> Tree<T> { first_tree(@storage.nodes()) else never }
 
-pub fn Packed.flat(value: T) -> Packed<T> { Packed { storage: :one([:leaf(value)]) } }
+pub fn Packed.flat(value: T) -> Packed<T> { Packed { storage: :one(value) } }
 
 // Returns the value of a tree that doesn't branch.
 pub fn Packed.value(self) -> T? {
-  if @storage is :one([:leaf(value)]) { value } else { none }
+  if @storage is :one(value) { value } else { none }
+}
+
+// Returns the values of the two halves, if neither of them branches. One or two devices have no
+// other trees, and a cursor and a builder would take several times as long as the work on them.
+pub inline fn Packed.pair(self) -> (T, T)? {
+  match @storage {
+    :one(value) => (value, value)
+    :many(nodes) if nodes.value is [_, :leaf(left), :leaf(right)] => (left, right)
+    :many(_) => none
+  }
+}
+
+pub inline fn Packed.of_pair(left: T, right: T) -> Packed<T> {
+  if left == right { return Packed.flat(left) }
+  Packed { storage: :many(Frozen.of([:branch, :leaf(left), :leaf(right)])) }
 }
 
 // A tree, or any subtree of one, that's borrowed.
-pub type View<T: Plain + Equal> { pub readonly nodes: [Node<T>] }
+pub type View<T: Plain + Equal> { pub readonly top: Node<T>, pub readonly below: [Node<T>] }
 
-pub fn Packed.view(self) -> View<T> { View { nodes: @storage.nodes() } }
+pub fn Packed.view(self) -> View<T> {
+  match @storage {
+    :one(value) => View { top: :leaf(value), below: [] }
+    :many(nodes) => View { top: :branch, below: nodes.value[1..] }
+  }
+}
+
+// How many nodes the tree has.
+pub fn View.size(self) -> Size { 1 + @below.size }
 
 // Walks over a tree from left to right. It's always at the top of a subtree, which it can enter or
 // pass. It can enter a leaf too, so that trees of different shapes can be walked side by side.
 pub type Cursor<T: Plain + Equal> {
-  nodes: [Node<T>],
-  pub readonly at: Size = 0,
-  repeats: Int = 0,  // How many more times the leaf at `at` stands for a half of itself.
+  pub readonly node: Node<T>,
+  pub readonly at: Size = 0,  // That node's index, so the one after it is `below[at]`.
+  below: [Node<T>],
+  repeats: Int = 0,  // How many more times a leaf that was entered stands for a half of itself.
 }
 
-pub fn View.cursor(self) -> Cursor<T> { Cursor { nodes: @nodes } }
+pub fn View.cursor(take self) -> Cursor<T> { Cursor { node: @top, below: @below } }
 
 pub fn Packed.cursor(self) -> Cursor<T> { @view().cursor() }
 
-pub fn Cursor.is_done(self) -> Bool { @at == @nodes.size }
-
-pub fn Cursor.node(self) -> Node<T> { @nodes[@at] }
+pub fn Cursor.is_done(self) -> Bool { @at > @below.size }
 
 // Moves to the subtree's left half, and its right half comes next.
-pub fn Cursor.enter(edit self) {
-  if @node() is :branch { @at += 1 } else { @repeats += 1 }
+pub inline fn Cursor.enter(edit self) {
+  if @node is :branch {
+    @node = @below[@at]
+    @at += 1
+  } else {
+    @repeats += 1
+  }
 }
 
 // Moves past the subtree, and returns it.
 pub inline fn Cursor.pass(edit self) -> View<T> {
-  start = @at
-  end = if @node() is :branch { subtree_end(@nodes, start) } else { start + 1 }
-  if @repeats > 0 { @repeats -= 1 } else { @at = end }
-  View { nodes: @nodes[start..end] }
+  end = if @node is :branch { halves_end(@below, @at) } else { @at }
+  subtree = View { top: @node, below: @below[@at..end] }
+  if @repeats > 0 {
+    @repeats -= 1
+  } else {
+    if end < @below.size { @node = @below[end] }
+    @at = end + 1
+  }
+
+  subtree
 }
 
-// A subtree ends once it has more leaves than branches.
-fn subtree_end<T: Plain + Equal>(nodes: [Node<T>], start: Size) -> Size {
-  var end = start, missing = 1
-  while missing > 0 and end < nodes.size {
-    missing += if nodes[end] is :branch { 1 } else { -1 }
-    end += 1
+// Returns where a branch's two halves end. Each branch inside them adds two more nodes. This is
+// most of what an event does with a wide history, so it reads them in pairs, with no test to
+// mispredict.
+fn halves_end<T: Plain + Equal>(nodes: [Node<T>], start: Size) -> Size {
+  var at = start, end = start + 2
+  while at < end {
+    end += 2 * (Int(nodes[at] is :branch) + Int(nodes[at + 1] is :branch))
+    at += 2
   }
 
   end
@@ -103,7 +138,9 @@ pub inline fn Builder.add_leaf(edit self, value: T) {
 }
 
 pub inline fn Builder.add(edit self, subtree: View<T>) {
-  if subtree.nodes is [:leaf(value)] { @add_leaf(value) } else { @nodes.extend(subtree.nodes) }
+  if subtree.top is :leaf(value) { return @add_leaf(value) }
+  @nodes.push(:branch)
+  @nodes.extend(subtree.below)
 }
 
 // If the next subtree is a right half, and the left one is a leaf, returns that leaf's value.
@@ -115,14 +152,12 @@ pub fn Builder.left_leaf(self) -> T? {
 pub fn Builder.remove_left_leaf(edit self) { @nodes.truncate(@nodes.size - 2) }
 
 // Puts a subtree in place of one of a finished tree's leaves. It mustn't be like its new neighbor.
-pub fn Builder.replace_leaf(edit self, at: Size, subtree: [Node<T>]) {
-  if subtree is [only] {
-    @nodes[at] = only
-  } else {
-    @nodes = @nodes[..at] + subtree + @nodes[at + 1..]
-  }
+pub fn Builder.replace_leaf(edit self, at: Size, subtree: View<T>) {
+  @nodes[at] = subtree.top
+  if subtree.top is :branch { @nodes.replace_range(at + 1, at + 1, copy subtree.below) }
 }
 
 pub fn Builder.finish(take self) -> Packed<T> {
-  Packed { storage: if @nodes is [only] { :one([only]) } else { :many(Frozen.of(@nodes)) } }
+  if @nodes is [:leaf(value)] { return Packed.flat(value) }
+  Packed { storage: :many(Frozen.of(@nodes)) }
 }

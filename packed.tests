@@ -31,22 +31,22 @@ fn built(steps: Str) -> Packed<Int> {
 test "halves that are alike become one, as far up as that goes" {
   expect built("^3^3^33") == Packed.flat(3)
   expect built("^^33^32") == built("^3^32")
-  expect built("^^122").view().nodes == [:branch, :branch, :leaf(1), :leaf(2), :leaf(2)]
+  expect built("^^122").view().below == [:branch, :leaf(1), :leaf(2), :leaf(2)]
 }
 
 test "a cursor passes a whole subtree at once" {
   tree = built("^^1^234")
   var cursor = tree.cursor()
   cursor.enter()
-  expect cursor.pass().nodes == built("^1^23").view().nodes
-  expect cursor.pass().nodes == [:leaf(4)] and cursor.is_done()
+  expect cursor.pass() == built("^1^23").view()
+  expect cursor.pass() == built("4").view() and cursor.is_done()
 }
 
 test "a cursor that enters a leaf meets it once for each half" {
   tree = built("^12")
   var cursor = tree.cursor(), met = List<Node<Int>>()
   for _ in 0..3 { cursor.enter() }
-  while not cursor.is_done() { met.extend(cursor.pass().nodes) }
+  while not cursor.is_done() { met.push(cursor.pass().top) }
   expect met == [:leaf(1), :leaf(1), :leaf(1), :leaf(2)]
 }
 
