@@ -1,23 +1,13 @@
 // How an event changes a history. It has to raise some count in its stamp's portion, and may raise
 // any of them by any amount, so it uses that freedom to keep the tree small.
 
-must only panic explicitly
-
 import ./history { Count, History, highest, is_at_most }
-import ../line { Point, max_levels }
+import ../line { Point }
 import ./portion { Portion, leaves_a_point }
 import ./tree { Tree, by_halves, has_one_tree }
 
-// Every count in a stamp's portion is already the largest Int. Only counts that were read from
-// outside are likely to be so high.
-pub data CountExhausted {}
-
-CountExhausted is Shown {
-  fn text(self) -> Text { "a count in the stamp's portion can't go any higher" }
-}
-
 // A history with one piece raised by 1, and how many branches its tree gained by that.
-type Growth { history: History, added: Int }
+spec type Growth { history: History, added: Int }
 
 // Whether `after` differs from `before` only by higher counts in the portion, if it differs at all.
 pub spec fn only_raises(portion: Portion, before: History, after: History) -> Bool {
@@ -42,30 +32,31 @@ pub spec fn is_exhausted(portion: Portion, history: History) -> Bool {
   }
 }
 
-// Returns the history after one more event.
-pub fn advanced(portion: Portion, history: History) -> History fails CountExhausted {
+// Returns the history after one more event, if there can be one.
+pub spec fn advanced(portion: Portion, history: History) -> History? {
   require portion is not :flat(false)
-  proved require portion.depth() <= max_levels
 
-  claim if fails { is_exhausted(portion, history) }
-  claim if succeeds { is_event(portion, history, result) }
-  claim if succeeds { result.depth() <= max(portion.depth(), history.depth()) }
-  claim if succeeds { is_at_most(result, highest(history) + 1) }
-  claim if succeeds and portion is :flat(true) { result is :flat(_) }
-  claim if succeeds {
+  claim if result is none { is_exhausted(portion, history) }
+  claim if result is some(later) {
+    is_event(portion, history, later)
+      and later.depth() <= max(portion.depth(), history.depth())
+      and is_at_most(later, highest(history) + 1)
+  }
+
+  claim if result is some(later) and portion is :flat(true) { later is :flat(_) }
+  claim if result is some(later) {
     every other: History {
-      if is_event(portion, history, other) { result.size() <= other.size() }
+      if is_event(portion, history, other) { later.size() <= other.size() }
     }
   }
 
   simpler = simplified(portion, history)
   if simpler != history { return simpler }
-  growth = grown(portion, history) else fail CountExhausted {}
-  growth.history
+  (try grown(portion, history)).history
 }
 
 // Raises counts in the portion wherever that lets two pieces become one.
-fn simplified(portion: Portion, history: History) -> History {
+spec fn simplified(portion: Portion, history: History) -> History {
   claim only_raises(portion, history, result)
   claim result.depth() <= history.depth() and is_at_most(result, highest(history))
   claim every other: History {
@@ -80,11 +71,11 @@ fn simplified(portion: Portion, history: History) -> History {
   if portion is :flat(false) or history is :flat(_) { return history }
   :split(owned) = portion else return :flat(highest(history))
 
-  proof by_halves(history)
+  by_halves(history)
   left = simplified(owned.left, history.left())
   right = simplified(owned.right, history.right())
-  proof leaves_a_point(owned.left)
-  proof leaves_a_point(owned.right)
+  leaves_a_point(owned.left)
+  leaves_a_point(owned.right)
   match (left, right) {
     (:flat(low), :flat(high)) if low < high and owned.left is :flat(true) => right
     (:flat(high), :flat(low)) if low < high and owned.right is :flat(true) => left
@@ -101,8 +92,8 @@ spec fn is_simplest(portion: Portion, history: History) -> Bool {
 
 // Adds 1 to the piece of the portion that needs the fewest new branches, of those that can go
 // higher.
-fn grown(portion: Portion, history: History) -> Growth? {
-  proved require is_simplest(portion, history) and portion.depth() <= max_levels
+spec fn grown(portion: Portion, history: History) -> Growth? {
+  require is_simplest(portion, history)
 
   claim if result is none { is_exhausted(portion, history) }
   claim if result is some(growth) {
@@ -110,7 +101,6 @@ fn grown(portion: Portion, history: History) -> Growth? {
       and growth.history.depth() <= max(portion.depth(), history.depth())
       and is_at_most(growth.history, highest(history) + 1)
       and growth.history.size() <= history.size() + growth.added
-      and growth.added <= portion.depth()
   }
 
   claim every other: History {
@@ -128,7 +118,7 @@ fn grown(portion: Portion, history: History) -> Growth? {
     return Growth { history: :flat(count), added: 0 }
   }
 
-  proof halves_are_simplest(portion, history)
+  halves_are_simplest(portion, history)
   left = grown(owned.left, history.left())
   right = grown(owned.right, history.right())
   var growth = match (left, right) {
@@ -142,11 +132,11 @@ fn grown(portion: Portion, history: History) -> Growth? {
   growth
 }
 
-fn Growth.as_left_of(self, right: History) -> Growth {
+spec fn Growth.as_left_of(self, right: History) -> Growth {
   Growth { ..self, history: History.of_halves(@history, right) }
 }
 
-fn Growth.as_right_of(self, left: History) -> Growth {
+spec fn Growth.as_right_of(self, left: History) -> Growth {
   Growth { ..self, history: History.of_halves(left, @history) }
 }
 

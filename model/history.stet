@@ -1,26 +1,22 @@
 // What a stamp has heard of: a count of events for each point of the line.
 
-must only panic explicitly
-
 import ../line { Point }
 import ./portion { Portion }
 import ./tree { Tree, by_halves }
 
 pub type Count = Int where it >= 0
 
-// Each flat piece holds its whole count. The paper on these clocks stores counts relative to their
-// parents, which gives trees of the same shape, but needs sums that could overflow.
 pub type History = Tree<Count>
 
 pub spec fn is_at_most(history: History, limit: Int) -> Bool {
   every point: Point { history.at(point) <= limit }
 }
 
-pub fn highest(history: History) -> Count {
+pub spec fn highest(history: History) -> Count {
   claim every point: Point { history.at(point) <= result }
   claim any point: Point { history.at(point) == result }
 
-  proof by_halves(history)
+  by_halves(history)
   match history {
     :flat(count) => count
     :split(halves) => max(highest(halves.left), highest(halves.right))
@@ -28,21 +24,21 @@ pub fn highest(history: History) -> Count {
 }
 
 // Whether the other history has heard of everything that this one has.
-pub fn is_within(history: History, other: History) -> Bool {
+pub spec fn is_within(history: History, other: History) -> Bool {
   claim result == every point: Point { history.at(point) <= other.at(point) }
   decreases history.depth() + other.depth()
 
-  proof by_halves(history)
+  by_halves(history)
   if history is :flat(ours) and other is :flat(theirs) { return ours <= theirs }
   is_within(history.left(), other.left()) and is_within(history.right(), other.right())
 }
 
 // Whether this history has a higher count than the other, anywhere in the portion.
-pub fn is_ahead_of(history: History, other: History, portion: Portion) -> Bool {
+pub spec fn is_ahead_of(history: History, other: History, portion: Portion) -> Bool {
   claim result == any point: Point { portion.at(point) and history.at(point) > other.at(point) }
 
-  proof by_halves(history)
-  proof by_halves(portion)
+  by_halves(history)
+  by_halves(portion)
   match portion {
     :flat(false) => false
     :flat(true) => not is_within(history, other)
@@ -52,7 +48,7 @@ pub fn is_ahead_of(history: History, other: History, portion: Portion) -> Bool {
 }
 
 // Returns all that either history has heard of.
-pub fn merged(history: History, other: History) -> History {
+pub spec fn merged(history: History, other: History) -> History {
   claim every point: Point { result.at(point) == max(history.at(point), other.at(point)) }
 
   claim result.depth() <= max(history.depth(), other.depth())

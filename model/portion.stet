@@ -1,7 +1,5 @@
 // The part of the line that a stamp owns.
 
-must only panic explicitly
-
 import ../line { Point }
 import ./tree { Tree, by_halves }
 
@@ -26,16 +24,9 @@ pub spec fn is_shared_by(portion: Portion, a: Portion, b: Portion) -> Bool {
   }
 }
 
-pub fn is_deeper_than(portion: Portion, levels: Size) -> Bool {
-  claim result == (portion.depth() > levels)
-
-  :split(halves) = portion else return false
-  levels == 0 or is_deeper_than(halves.left, levels - 1) or is_deeper_than(halves.right, levels - 1)
-}
-
 // Divides a portion in two, at the first place where its tree branches. If it's all one piece, that
 // piece is cut in half.
-pub fn divided(portion: Portion) -> (Portion, Portion) {
+pub spec fn divided(portion: Portion) -> (Portion, Portion) {
   claim every point: Point { not (result.0.at(point) and result.1.at(point)) }
   claim every point: Point {
     portion.at(point) == (result.0.at(point) or result.1.at(point))
@@ -63,7 +54,7 @@ pub fn divided(portion: Portion) -> (Portion, Portion) {
 }
 
 // Returns all that the two portions own, or none if they overlap.
-pub fn united(portion: Portion, other: Portion) -> Portion? {
+pub spec fn united(portion: Portion, other: Portion) -> Portion? {
   claim (result is none) == any point: Point { portion.at(point) and other.at(point) }
   claim if result is some(whole) {
     every point: Point { whole.at(point) == (portion.at(point) or other.at(point)) }
@@ -72,9 +63,9 @@ pub fn united(portion: Portion, other: Portion) -> Portion? {
   claim if result is some(:flat(false)) { portion is :flat(false) }
   claim if result is some(whole) { whole.depth() <= max(portion.depth(), other.depth()) }
 
-  proof by_halves(portion)
-  proof owns_a_point(portion)
-  proof owns_a_point(other)
+  by_halves(portion)
+  owns_a_point(portion)
+  owns_a_point(other)
   match (portion, other) {
     (:flat(false), _) => other
     (_, :flat(false)) => portion

@@ -1,7 +1,5 @@
 // A value for each point of the line, as a tree that halves the line until each piece has just one.
 
-must only panic explicitly
-
 import ../line { Point }
 
 pub type Tree<T: Plain + Equal> = flat(T) | split(Frozen<Halves<T>>)
@@ -35,17 +33,17 @@ pub spec fn Tree.size(self) -> Int {
 }
 
 // Puts two halves side by side, as one piece if they're alike.
-pub fn Tree.of_halves(take left: Tree<T>, take right: Tree<T>) -> Tree<T> {
+pub spec fn Tree.of_halves(left: Tree<T>, right: Tree<T>) -> Tree<T> {
   if left is :flat(a) and right is :flat(b) and a == b { return left }
   :split(Frozen.of(Halves { left, right }))
 }
 
 // Either half of a flat tree is the same as the whole.
-pub fn Tree.left(self) -> read Tree<T> {
+pub spec fn Tree.left(self) -> Tree<T> {
   if self is :split(halves) { halves.left } else { self }
 }
 
-pub fn Tree.right(self) -> read Tree<T> {
+pub spec fn Tree.right(self) -> Tree<T> {
   if self is :split(halves) { halves.right } else { self }
 }
 
