@@ -86,7 +86,7 @@ inline fn add_piece(
     can_rise = false
   }
 
-  if out.nodes.last() is some(:branch) { owned_lefts.push(can_rise) } else { owned_lefts.clear() }
+  if out.is_at_left() { owned_lefts.push(can_rise) } else { owned_lefts.clear() }
   out.add_leaf(level)
 }
 

@@ -38,8 +38,8 @@ test "a cursor passes a whole subtree at once" {
   tree = built("^^1^234")
   var cursor = tree.cursor()
   cursor.enter()
-  expect cursor.pass() == built("^1^23").view()
-  expect cursor.pass() == built("4").view() and cursor.is_done()
+  expect cursor.pass().below == built("^1^23").view().below
+  expect cursor.pass().top == :leaf(4) and cursor.is_done()
 }
 
 test "a cursor that enters a leaf meets it once for each half" {

@@ -32,6 +32,9 @@ pub spec fn Tree.size(self) -> Int {
   if self is :split(halves) { 1 + halves.left.size() + halves.right.size() } else { 0 }
 }
 
+// How many branches and pieces the tree has.
+pub spec fn Tree.node_count(self) -> Int { 2 * @size() + 1 }
+
 // Puts two halves side by side, as one piece if they're alike.
 pub spec fn Tree.of_halves(left: Tree<T>, right: Tree<T>) -> Tree<T> {
   if left is :flat(a) and right is :flat(b) and a == b { return left }
