@@ -2,6 +2,9 @@
 
 must only panic explicitly
 
+import ./model/layout { Forest }
+import ./model/paint { cut_of, painting }
+import ./model/portion as model
 import ./packed { Builder, Packed, View }
 
 // A leaf is true if its piece of the line is owned.
@@ -10,12 +13,18 @@ pub type Portion = Packed<Bool>
 // Divides a portion in two, at the first place where its tree branches. If it's all one piece, that
 // piece is cut in half, unless it's already `levels` deep.
 pub fn divided(portion: Portion, levels: Size) -> (Portion, Portion)? {
+  claim (result is none) == (model.pieces(portion.tree()) <= 1 and portion.tree().depth() >= levels)
+  claim if result is some((kept, given)) {
+    (kept.tree(), given.tree()) == model.divided(portion.tree())
+  }
+
   if portion.value() is some(is_owned) and levels > 0 {
     return (Packed.of_pair(is_owned, false), Packed.of_pair(false, is_owned))
   }
 
   whole = portion.view()
   end = whole.size()
+  proof paint.painting_divides(whole.tree, 0, end)
   if find_cut(whole) is some(cut) {
     return (
       painted(whole, 0, cut, (true, true), false),
@@ -32,8 +41,14 @@ pub fn divided(portion: Portion, levels: Size) -> (Portion, Portion)? {
 // The subtrees after the first piece are the right halves of the branches above it, from the lowest
 // up, so it's the last of those that owns anything.
 fn find_cut(portion: View<Bool>) -> Size? {
+  claim result == cut_of(portion.tree, 0)
+
   var cursor = portion.cursor(), is_past_first = false, cut: Size? = none
   while not cursor.is_done() {
+    invariant cursor.repeats == 0 and (is_past_first or cut is none)
+    invariant last_cut(cursor.pending, cursor.at, is_past_first, cut) == cut_of(portion.tree, 0)
+    decreases cursor.work()
+
     if cursor.node is :branch and not is_past_first {
       cursor.enter()
       continue
@@ -59,8 +74,16 @@ pub fn painted<T: Plain + Equal>(
   inside: (T, T),
   outside: T,
 ) -> Packed<T> {
+  claim result.tree() == painting(portion.tree, 0, start, end, inside, outside)
+
   var cursor = portion.cursor(), out = Builder<T>.new(portion.size() + 2)
   while not cursor.is_done() {
+    invariant cursor.repeats == 0
+    invariant out.draft.completed(
+      each_painted(cursor.pending, cursor.at, start, end, inside, outside)
+    ) == painting(portion.tree, 0, start, end, inside, outside)
+    decreases cursor.work()
+
     if cursor.node is :branch {
       out.add_branch()
       cursor.enter()
@@ -83,9 +106,24 @@ pub fn painted<T: Plain + Equal>(
 
 // Returns all that the two portions own, or none if they overlap.
 pub fn united(portion: Portion, other: Portion) -> Portion? {
+  claim (result is none) == (model.united(portion.tree(), other.tree()) is none)
+  claim if result is some(whole) { model.united(portion.tree(), other.tree()) == whole.tree() }
+
   var ours = portion.cursor(), theirs = other.cursor()
   var out = Builder<Bool>.new(portion.view().size() + other.view().size())
   while not ours.is_done() {
+    invariant ours.pending.count() == theirs.pending.count() == out.draft.gaps()
+    invariant model.united(portion.tree(), other.tree())
+      == if each_united(ours.pending, theirs.pending) is some(rest) {
+        out.draft.completed(rest)
+      } else {
+        none
+      }
+
+    invariant ours.work() <= 4 * portion.tree().node_count()
+      and theirs.work() <= 4 * other.tree().node_count()
+    decreases ours.work()
+
     match (ours.node, theirs.node) {
       (:leaf(false), _) => {
         _ = ours.pass()
@@ -105,4 +143,33 @@ pub fn united(portion: Portion, other: Portion) -> Portion? {
   }
 
   out.finish()
+}
+
+// These say what each loop will make of the subtrees that it has still to pass.
+
+spec fn last_cut(pending: Forest<Bool>, at: Int, is_past_first: Bool, cut: Int?) -> Int? {
+  :more(part, rest) = pending else return cut
+  next = at + part.node_count()
+  if part is :flat(false) { return last_cut(rest, next, is_past_first, cut) }
+  last_cut(rest, next, true, if is_past_first { at } else { cut_of(part, at) })
+}
+
+spec fn each_painted<T: Plain + Equal>(
+  pending: Forest<Bool>,
+  at: Int,
+  start: Int,
+  end: Int,
+  inside: (T, T),
+  outside: T,
+) -> Forest<T> {
+  :more(part, rest) = pending else return :empty
+  :more(
+    painting(part, at, start, end, inside, outside),
+    each_painted(rest, at + part.node_count(), start, end, inside, outside),
+  )
+}
+
+spec fn each_united(ours: Forest<Bool>, theirs: Forest<Bool>) -> Forest<Bool>? {
+  (:more(a, our_rest), :more(b, their_rest)) = (ours, theirs) else return Forest.empty
+  Forest.more(try model.united(a, b), try each_united(our_rest, their_rest))
 }

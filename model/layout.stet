@@ -145,8 +145,25 @@ pub spec fn Draft.nodes(self) -> [Node<T>] {
   }
 }
 
+// How many more subtrees the draft needs: one for the gap, and one for each right half to come.
+pub spec fn Draft.gaps(self) -> Int {
+  if self is :gap(path) { path.gaps() } else { 0 }
+}
+
+pub spec fn Path.gaps(self) -> Int {
+  claim result >= 1
+
+  match self {
+    :top => 1
+    :left(above) => 1 + above.gaps()
+    :right(_, above) => above.gaps()
+  }
+}
+
 // Returns the draft once the gap has that subtree in it.
 pub spec fn Path.filled(self, subtree: Tree<T>) -> Draft<T> {
+  claim result.gaps() == @gaps() - 1
+
   match self {
     :top => :done(subtree)
     :left(above) => :gap(:right(subtree, above))
