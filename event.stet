@@ -4,7 +4,10 @@
 must only panic explicitly
 
 import ./history { History }
-import ./model/history as model { Count }
+import ./model/event as model
+import ./model/history as histories { Count }
+import ./model/layout { nodes_of }
+import ./model/rising { Rising, settled }
 import ./packed { Builder, Packed, View }
 import ./portion { Portion, painted }
 
@@ -43,16 +46,32 @@ inline fn advanced_pair(owns: (Bool, Bool), counts: (Count, Count)) -> History
 
 // Raises counts in the portion wherever that lets two pieces become one.
 fn simplified(portion: Portion, history: History) -> Builder<Count> {
+  claim result.draft == :done(model.simplified(portion.tree(), history.tree()))
+
   var owned = portion.cursor(), counts = history.cursor()
   var out = Builder<Count>.new(history.view().size()), owned_lefts = List<Bool>()
   while not owned.is_done() {
+    invariant Rising { draft: out.draft, owned_lefts }.completed(owned.pending, counts.pending)
+      == model.simplified(portion.tree(), history.tree())
+    invariant owned.work() <= 4 * portion.tree().node_count()
+      and counts.work() <= 4 * history.tree().node_count()
+    decreases owned.work()
+
     if owned.node is :branch and counts.node is :branch {
+      proof rising.settles_by_halves(out.draft.path(), owned_lefts, owned.pending, counts.pending)
       out.add_branch()
       owned.enter()
       counts.enter()
       continue
     }
 
+    spec part = owned.pending.first()
+    spec goal = settled(
+      out.draft.path(),
+      owned_lefts,
+      model.simplified(part, counts.pending.first()),
+      part is :flat(true),
+    )
     is_owned = owned.node is :leaf(true)
     is_piece = is_owned or counts.node is :leaf(_)
     _ = owned.pass()
@@ -63,6 +82,8 @@ fn simplified(portion: Portion, history: History) -> Builder<Count> {
       out.add(subtree)
       owned_lefts.clear()
     }
+
+    prove Rising { draft: out.draft, owned_lefts } == goal
   }
 
   out
@@ -71,14 +92,18 @@ fn simplified(portion: Portion, history: History) -> Builder<Count> {
 // Adds a leaf, and makes it one with the leaf to its left if the lower of them is wholly owned, and
 // so can rise. `owned_lefts` says which are, of the left halves that could still become one with
 // their right halves. None of them can once a branch has been kept.
-inline fn add_piece(
-  edit out: Builder<Count>,
-  edit owned_lefts: List<Bool>,
-  count: Count,
-  is_owned: Bool,
-) {
+fn add_piece(edit out: Builder<Count>, edit owned_lefts: List<Bool>, count: Count, is_owned: Bool) {
+  spec goal = settled(old out.draft.path(), old owned_lefts, :flat(count), is_owned)
+
+  proved require out.draft is :gap(_)
+
+  claim out.draft == goal.draft and owned_lefts == goal.owned_lefts
+
   var level = count, can_rise = is_owned
   while out.left_leaf() is some(left) {
+    invariant out.draft is :gap(path) and settled(path, owned_lefts, :flat(level), can_rise) == goal
+    decreases out.nodes.size
+
     left_can_rise = owned_lefts.pop() == true
     if (left < level and not left_can_rise) or (level < left and not can_rise) { break }
     out.remove_left_leaf()
@@ -91,8 +116,17 @@ inline fn add_piece(
 }
 
 fn highest(counts: View<Count>) -> Count {
+  claim result == histories.highest(counts.tree)
+
+  proof rising.highest_is_a_leaf(counts.tree)
   var top: Count = if counts.top is :leaf(count) { count } else { 0 }
-  for node in counts.below {
+  for at, node in counts.below {
+    invariant top <= histories.highest(counts.tree)
+    invariant every i in 0..=at {
+      if nodes_of(counts.tree)[i] is :leaf(count) { count <= top }
+    }
+
+    prove node == nodes_of(counts.tree)[at + 1]
     if node is :leaf(count) { top = max(top, count) }
   }
 

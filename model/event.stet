@@ -7,7 +7,7 @@ import ./portion { Portion, leaves_a_point }
 import ./tree { Tree, by_halves, has_one_tree }
 
 // A history with one piece raised by 1, and how many branches its tree gained by that.
-spec type Growth { history: History, added: Int }
+pub spec data Growth { history: History, added: Int }
 
 // Whether `after` differs from `before` only by higher counts in the portion, if it differs at all.
 pub spec fn only_raises(portion: Portion, before: History, after: History) -> Bool {
@@ -56,8 +56,9 @@ pub spec fn advanced(portion: Portion, history: History) -> History? {
 }
 
 // Raises counts in the portion wherever that lets two pieces become one.
-spec fn simplified(portion: Portion, history: History) -> History {
+pub spec fn simplified(portion: Portion, history: History) -> History {
   claim only_raises(portion, history, result)
+  claim result == history or result.size() < history.size()
   claim result.depth() <= history.depth() and is_at_most(result, highest(history))
   claim every other: History {
     if only_raises(portion, history, other) { result.size() <= other.size() }
@@ -84,7 +85,7 @@ spec fn simplified(portion: Portion, history: History) -> History {
 }
 
 // Whether no event could make the tree smaller.
-spec fn is_simplest(portion: Portion, history: History) -> Bool {
+pub spec fn is_simplest(portion: Portion, history: History) -> Bool {
   every other: History {
     if only_raises(portion, history, other) { history.size() <= other.size() }
   }
@@ -92,7 +93,7 @@ spec fn is_simplest(portion: Portion, history: History) -> Bool {
 
 // Adds 1 to the piece of the portion that needs the fewest new branches, of those that can go
 // higher.
-spec fn grown(portion: Portion, history: History) -> Growth? {
+pub spec fn grown(portion: Portion, history: History) -> Growth? {
   require is_simplest(portion, history)
 
   claim if result is none { is_exhausted(portion, history) }
@@ -140,7 +141,7 @@ spec fn Growth.as_right_of(self, left: History) -> Growth {
   Growth { ..self, history: History.of_halves(left, @history) }
 }
 
-proof fn halves_are_simplest(portion: Portion, history: History) {
+pub proof fn halves_are_simplest(portion: Portion, history: History) {
   require is_simplest(portion, history)
 
   claim if portion is :split(owned) {
