@@ -5,9 +5,13 @@ must only panic explicitly
 
 import ./history { History }
 import ./model/event as model
+import ./model/growth as growing {
+  Graft, Piece, cheapest_after, cheapest_in, largest_after, largest_in,
+}
 import ./model/history as histories { Count }
 import ./model/layout { nodes_of }
 import ./model/rising { Rising, settled }
+import ./model/tree { Tree }
 import ./packed { Builder, Packed, View }
 import ./portion { Portion, painted }
 
@@ -21,12 +25,18 @@ CountExhausted is Shown {
 
 // Returns the history after one more event.
 pub inline fn advanced(portion: Portion, history: History) -> History fails CountExhausted {
+  proved require portion.tree() is not :flat(false)
+
+  claim model.advanced(portion.tree(), history.tree())
+    == if succeeds { result.tree() } else { none }
+
   if portion.pair() is some(owns) and history.pair() is some(counts) {
     return advanced_pair(owns, counts)
   }
 
   var out = simplified(portion, history)
   if out.nodes.size == history.view().size() {
+    proof growing.grows_by_grafting(portion.tree(), history.tree(), 0)
     growth = cheapest_growth(portion, history) else fail CountExhausted {}
     out.replace_leaf(growth.at, growth.subtree.view())
   }
@@ -136,11 +146,24 @@ fn highest(counts: View<Count>) -> Count {
 // What takes the place of the leaf at that index, when one of its pieces is raised by 1.
 type Growth { at: Size, subtree: History }
 
+spec fn as_graft(growth: Growth?) -> Graft? {
+  if growth is some(found) { Graft { at: found.at, subtree: found.subtree.tree() } } else { none }
+}
+
 // Finds the piece of the portion that needs the fewest new branches, of those that can go higher.
 // In a tie, it's the one that's furthest right.
 fn cheapest_growth(portion: Portion, history: History) -> Growth? {
+  claim as_graft(result) == cheapest_in(portion.tree(), history.tree(), 0)
+
   var owned = portion.cursor(), counts = history.cursor(), best: Growth? = none
   while not owned.is_done() {
+    invariant owned.pending.count() == counts.pending.count() and counts.repeats == 0
+    invariant cheapest_after(as_graft(best), owned.pending, counts.pending, counts.at)
+      == cheapest_in(portion.tree(), history.tree(), 0)
+    invariant owned.work() <= 4 * portion.tree().node_count()
+      and counts.work() <= 4 * history.tree().node_count()
+    decreases owned.work()
+
     if owned.node is :branch and counts.node is :branch {
       owned.enter()
       counts.enter()
@@ -160,7 +183,13 @@ fn cheapest_growth(portion: Portion, history: History) -> Growth? {
 }
 
 // Returns what a leaf becomes when the largest piece that's owned of it is raised by 1.
-inline fn grown_leaf(part: View<Bool>, count: Count) -> History? {
+fn grown_leaf(part: View<Bool>, count: Count) -> History? {
+  claim (result is none) == (model.grown(part.tree, :flat(count)) is none)
+  claim if result is some(subtree) {
+    model.grown(part.tree, :flat(count))?.history == subtree.tree()
+  }
+
+  proof growing.leaf_grows_by_painting(part.tree, count, 0, 0)
   raised: Count = try count.checked_add(1)
   if part.top is :leaf(is_owned) {
     return if is_owned { Packed.flat(raised) } else { none }
@@ -172,8 +201,16 @@ inline fn grown_leaf(part: View<Bool>, count: Count) -> History? {
 
 // Returns the index of the piece that's the fewest levels down, and of those the furthest right.
 fn largest_piece(portion: View<Bool>) -> Size? {
+  claim result == largest_in(portion.tree, 0, 0)?.at
+
   var cursor = portion.cursor(), levels: List<Int> = [0], best: (Size, Int)? = none
   while levels.pop() is some(level) {
+    invariant cursor.repeats == 0 and levels.size == cursor.pending.count()
+    invariant every each in levels { each <= cursor.at }
+    invariant largest_after(as_piece(best), cursor.pending, cursor.at, levels)
+      == largest_in(portion.tree, 0, 0)
+    decreases cursor.work()
+
     if cursor.node is :leaf(is_owned) {
       if is_owned and not (best is some((_, least)) and least < level) { best = (cursor.at, level) }
       _ = cursor.pass()
@@ -184,4 +221,8 @@ fn largest_piece(portion: View<Bool>) -> Size? {
   }
 
   (try best).0
+}
+
+spec fn as_piece(piece: (Int, Int)?) -> Piece? {
+  if piece is some((at, level)) { Piece { at, level } } else { none }
 }
