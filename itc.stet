@@ -249,7 +249,7 @@ pub Stamp is Shown, FromText {
   spec fn printed(self) -> List<u8> {
     claim is_utf8(result) by { utf8_ascii(result) }
 
-    spelling.portion_text(@portion.tree()) + ":" + spelling.history_text(@history.tree())
+    spelling.tree_text(@portion.tree()) + ":" + spelling.tree_text(@history.tree())
   }
 
   fn text(self) -> Text {
@@ -277,7 +277,7 @@ pub Version is Shown, FromText {
   spec fn printed(self) -> List<u8> {
     claim is_utf8(result) by { utf8_ascii(result) }
 
-    spelling.history_text(@history.tree())
+    spelling.tree_text(@history.tree())
   }
 
   fn text(self) -> Text {
@@ -305,19 +305,14 @@ pub fn Stamp.parse(text: Str) -> Stamp fails ParseError {
 
   prove every stamp: Stamp {
     if text == stamp.printed() {
-      spelling.after_portion(text, stamp.portion.tree())
-          == ":" + spelling.history_text(stamp.history.tree())
-        and spelling.after_history(
-          spelling.history_text(stamp.history.tree()),
-          stamp.history.tree(),
-        ) == ""
+      spelling.after_tree(text, stamp.portion.tree())
+          == ":" + spelling.tree_text(stamp.history.tree())
+        and spelling.after_tree(spelling.tree_text(stamp.history.tree()), stamp.history.tree())
+          == ""
     }
   } by {
-    spelling.portion_is_found(
-      stamp.portion.tree(),
-      ":" + spelling.history_text(stamp.history.tree()),
-    )
-    spelling.history_is_found(stamp.history.tree(), "")
+    spelling.tree_is_found(stamp.portion.tree(), ":" + spelling.tree_text(stamp.history.tree()))
+    spelling.tree_is_found(stamp.history.tree(), "")
   }
 
   var input = scan.new(text)
@@ -339,9 +334,9 @@ pub fn Version.parse(text: Str) -> Version fails ParseError {
   }
 
   prove every version: Version {
-    if text == version.printed() { spelling.after_history(text, version.history.tree()) == "" }
+    if text == version.printed() { spelling.after_tree(text, version.history.tree()) == "" }
   } by {
-    spelling.history_is_found(version.history.tree(), "")
+    spelling.tree_is_found(version.history.tree(), "")
   }
 
   var input = scan.new(text)

@@ -12,7 +12,7 @@ pub fn counts(text: Str) -> Packed<Count> {
   read_tree<Count>(edit input)
 }
 
-pub fn written<T: Leaf + Plain + Equal>(tree: Packed<T>) -> Text {
+pub fn written<T: Leaf>(tree: Packed<T>) -> Text {
   var out = ""
   write_tree(edit out, tree)
   out

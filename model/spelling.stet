@@ -1,33 +1,38 @@
-// How trees are spelled, for the claims on the code in notation.stet. Nothing here is ever run.
+// How trees are spelled, for the claims on the code in notation.stet.
 
-import ./history { Count, History }
-import ./portion { Portion }
+import ./history { Count }
+import ./tree { Tree }
 
 const digits = ascii_set("0123456789")
 
-pub spec fn portion_text(portion: Portion) -> [u8] {
-  claim every byte in result { byte < 128 }
+// A leaf is spelled as a number.
+pub trait Numbered {
+  spec number(self) -> Count
+}
 
-  match portion {
-    :flat(false) => "0"
-    :flat(true) => "1"
-    :split(halves) => "(" + portion_text(halves.left) + "," + portion_text(halves.right) + ")"
+pub Bool is Numbered {
+  spec fn number(self) -> Count {
+    if self { 1 } else { 0 }
   }
 }
 
-pub spec fn history_text(history: History) -> [u8] {
+pub Count is Numbered {
+  spec fn number(self) -> Count { self }
+}
+
+pub spec fn tree_text<T: Numbered + Plain + Equal>(tree: Tree<T>) -> [u8] {
   claim every byte in result { byte < 128 }
 
-  match history {
-    :flat(count) => decimal(count)
-    :split(halves) => "(" + history_text(halves.left) + "," + history_text(halves.right) + ")"
+  match tree {
+    :flat(value) => decimal(value.number())
+    :split(halves) => "(" + tree_text(halves.left) + "," + tree_text(halves.right) + ")"
   }
 }
 
 // Each of these returns what follows a value that's written at the start of the text, or none if
 // the text doesn't start with it. They take it apart in the order that a reader does.
 
-spec fn after_byte(text: [u8], byte: u8) -> [u8]? {
+pub spec fn after_byte(text: [u8], byte: u8) -> [u8]? {
   if text.size > 0 and text[0] == byte { text[1..] } else { none }
 }
 
@@ -42,50 +47,28 @@ pub spec fn after_count(text: [u8], count: Count) -> [u8]? {
   if text[..size] == decimal(count) { text[size..] } else { none }
 }
 
-pub spec fn after_portion(text: [u8], portion: Portion) -> [u8]? {
-  match portion {
-    :flat(false) => after_byte(text, '0')
-    :flat(true) => after_byte(text, '1')
+pub spec fn after_tree<T: Numbered + Plain + Equal>(text: [u8], tree: Tree<T>) -> [u8]? {
+  match tree {
+    :flat(value) => after_count(text, value.number())
     :split(halves) => {
-      after_left = try after_portion(try after_byte(text, '('), halves.left)
-      after_right = try after_portion(try after_byte(after_left, ','), halves.right)
+      after_left = try after_tree(try after_byte(text, '('), halves.left)
+      after_right = try after_tree(try after_byte(after_left, ','), halves.right)
       after_byte(after_right, ')')
     }
   }
 }
 
-pub spec fn after_history(text: [u8], history: History) -> [u8]? {
-  match history {
-    :flat(count) => after_count(text, count)
-    :split(halves) => {
-      after_left = try after_history(try after_byte(text, '('), halves.left)
-      after_right = try after_history(try after_byte(after_left, ','), halves.right)
-      after_byte(after_right, ')')
-    }
-  }
-}
-
-// What's written is found again, whatever follows it.
-pub proof fn portion_is_found(portion: Portion, rest: [u8]) {
-  claim after_portion(portion_text(portion) + rest, portion) == rest
-
-  if portion is :split(halves) {
-    portion_is_found(halves.left, "," + portion_text(halves.right) + ")" + rest)
-    portion_is_found(halves.right, ")" + rest)
-  }
-}
-
-// So is a history, unless a digit follows, which would run on from its count.
-pub proof fn history_is_found(history: History, rest: [u8]) {
+// What's written is found again, unless a digit follows, which would run on from its number.
+pub proof fn tree_is_found<T: Numbered + Plain + Equal>(tree: Tree<T>, rest: [u8]) {
   require rest.size == 0 or not digits.has(rest[0])
 
-  claim after_history(history_text(history) + rest, history) == rest
+  claim after_tree(tree_text(tree) + rest, tree) == rest
 
-  match history {
-    :flat(count) => number_reads_back_at(decimal(count) + rest, 0, count)
+  match tree {
+    :flat(value) => number_reads_back_at(decimal(value.number()) + rest, 0, value.number())
     :split(halves) => {
-      history_is_found(halves.left, "," + history_text(halves.right) + ")" + rest)
-      history_is_found(halves.right, ")" + rest)
+      tree_is_found(halves.left, "," + tree_text(halves.right) + ")" + rest)
+      tree_is_found(halves.right, ")" + rest)
     }
   }
 }
