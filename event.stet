@@ -6,7 +6,7 @@ must only panic explicitly
 import ./history { History }
 import ./model/event as model
 import ./model/growth as growing {
-  Graft, Piece, cheapest_after, cheapest_in, largest_after, largest_in,
+  Graft, Piece, cheaper, cheapest_after, cheapest_in, largest_after, largest_in,
 }
 import ./model/history as histories { Count }
 import ./model/layout { nodes_of }
@@ -34,16 +34,22 @@ pub inline fn advanced(portion: Portion, history: History) -> History fails Coun
     return advanced_pair(owns, counts)
   }
 
-  var out = simplified(portion, history)
+  if history.value() is some(count) {
+    return grown_leaf(portion.view(), count) else fail CountExhausted {}
+  }
+
+  var best: Growth? = none
+  var out = simplified(portion, history, edit best)
   if out.nodes.size == history.view().size() {
     proof growing.grows_by_grafting(portion.tree(), history.tree(), 0)
-    growth = cheapest_growth(portion, history) else fail CountExhausted {}
+    growth = best else fail CountExhausted {}
     out.replace_leaf(growth.at, growth.subtree.view())
   }
 
   out.finish()
 }
 
+// A half that's owned rises to meet the other if it's the lower, and otherwise goes up by 1.
 inline fn advanced_pair(owns: (Bool, Bool), counts: (Count, Count)) -> History
     fails CountExhausted {
   (left, right) = counts
@@ -54,39 +60,45 @@ inline fn advanced_pair(owns: (Bool, Bool), counts: (Count, Count)) -> History
   )
 }
 
-// Raises counts in the portion wherever that lets two pieces become one.
-fn simplified(portion: Portion, history: History) -> Builder<Count> {
+// Raises counts in the portion wherever that lets two pieces become one. In case none can, it finds
+// the best way to grow as it goes, since a second walk would double the time for a wide history.
+fn simplified(portion: Portion, history: History, edit best: Growth?) -> Builder<Count> {
+  proved require best is none
+
   claim result.draft == :done(model.simplified(portion.tree(), history.tree()))
+  claim as_graft(best) == cheapest_in(portion.tree(), history.tree(), 0)
 
   var owned = portion.cursor(), counts = history.cursor()
   var out = Builder<Count>.new(history.view().size()), owned_lefts = List<Bool>()
   while not owned.is_done() {
     invariant Rising { draft: out.draft, owned_lefts }.completed(owned.pending, counts.pending)
       == model.simplified(portion.tree(), history.tree())
+    invariant counts.repeats == 0
+    invariant cheapest_after(as_graft(best), owned.pending, counts.pending, counts.at)
+      == cheapest_in(portion.tree(), history.tree(), 0)
     invariant owned.work() <= 4 * portion.tree().node_count()
       and counts.work() <= 4 * history.tree().node_count()
     decreases owned.work()
 
     if owned.node is :branch and counts.node is :branch {
       proof rising.settles_by_halves(out.draft.path(), owned_lefts, owned.pending, counts.pending)
+      proof growing.cheapest_by_halves(as_graft(best), owned.pending, counts.pending, counts.at)
       out.add_branch()
       owned.enter()
       counts.enter()
       continue
     }
 
-    spec part = owned.pending.first()
-    spec goal = settled(
-      out.draft.path(),
-      owned_lefts,
-      model.simplified(part, counts.pending.first()),
-      part is :flat(true),
-    )
-    is_owned = owned.node is :leaf(true)
-    is_piece = is_owned or counts.node is :leaf(_)
-    _ = owned.pass()
+    part = owned.pass()
+    spec offered =
+      cheaper(as_graft(best), cheapest_in(part.tree, counts.pending.first(), counts.at))
+    if counts.node is :leaf(count) { offer_growth(edit best, part, counts.at, count) }
+    prove as_graft(best) == offered
     subtree = counts.pass()
-    if is_piece {
+    is_owned = part.top is :leaf(true)
+    spec goal =
+      settled(out.draft.path(), owned_lefts, model.simplified(part.tree, subtree.tree), is_owned)
+    if is_owned or subtree.top is :leaf(_) {
       add_piece(edit out, edit owned_lefts, highest(subtree), is_owned)
     } else {
       out.add(subtree)
@@ -150,36 +162,13 @@ spec fn as_graft(growth: Growth?) -> Graft? {
   if growth is some(found) { Graft { at: found.at, subtree: found.subtree.tree() } } else { none }
 }
 
-// Finds the piece of the portion that needs the fewest new branches, of those that can go higher.
-// In a tie, it's the one that's furthest right.
-fn cheapest_growth(portion: Portion, history: History) -> Growth? {
-  claim as_graft(result) == cheapest_in(portion.tree(), history.tree(), 0)
+// The best growth is the one that needs the fewest new branches, and of those the furthest right.
+fn offer_growth(edit best: Growth?, part: View<Bool>, at: Size, count: Count) {
+  claim as_graft(best) == cheaper(as_graft(old best), cheapest_in(part.tree, :flat(count), at))
 
-  var owned = portion.cursor(), counts = history.cursor(), best: Growth? = none
-  while not owned.is_done() {
-    invariant owned.pending.count() == counts.pending.count() and counts.repeats == 0
-    invariant cheapest_after(as_graft(best), owned.pending, counts.pending, counts.at)
-      == cheapest_in(portion.tree(), history.tree(), 0)
-    invariant owned.work() <= 4 * portion.tree().node_count()
-      and counts.work() <= 4 * history.tree().node_count()
-    decreases owned.work()
-
-    if owned.node is :branch and counts.node is :branch {
-      owned.enter()
-      counts.enter()
-      continue
-    }
-
-    part = owned.pass()
-    if counts.node is :leaf(count) and grown_leaf(part, count) is some(subtree) {
-      is_worse = best is some(rival) and rival.subtree.view().size() < subtree.view().size()
-      if not is_worse { best = Growth { at: counts.at, subtree } }
-    }
-
-    _ = counts.pass()
-  }
-
-  best
+  subtree = grown_leaf(part, count) else return
+  if best is some(rival) and rival.subtree.view().size() < subtree.view().size() { return }
+  best = Growth { at, subtree }
 }
 
 // Returns what a leaf becomes when the largest piece that's owned of it is raised by 1.

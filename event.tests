@@ -3,7 +3,8 @@ import ./notation { counts, owned, written }
 const largest = Int.max_value()
 
 fn simpler(portion: Str, history: Str) -> Text {
-  written(simplified(owned(portion), counts(history)).finish())
+  var best: Growth? = none
+  written(simplified(owned(portion), counts(history), edit best).finish())
 }
 
 fn later(portion: Str, history: Str) -> Text { written(advanced(owned(portion), counts(history))) }

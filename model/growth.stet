@@ -113,6 +113,13 @@ pub spec fn cheapest_after(
   )
 }
 
+pub proof fn cheapest_by_halves(best: Graft?, owned: Forest<Bool>, counts: Forest<Count>, at: Int) {
+  require owned is :more(:split(_), _), counts is :more(:split(_), _)
+
+  claim cheapest_after(best, owned.entered(), counts.entered(), at + 1)
+    == cheapest_after(best, owned, counts, at)
+}
+
 // Any history grows by its cheapest leaf.
 pub proof fn grows_by_grafting(portion: Portion, history: History, at: Int) {
   require is_simplest(portion, history)
