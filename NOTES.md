@@ -1,8 +1,7 @@
 # Notes
 
 ## Open questions
-- **Does it have to be safe in a browser, or as JavaScript or Wasm?** The limit on depth only protects a native stack. In Node, a peer's text of 5,000 `(` panics instead of being refused, and so can an event of a stamp that has forked 7,000 others. A limit of a few hundred levels would stop that, but would refuse a hub's next fork after as many, and any deeper stamp that's already saved. Otherwise every operation has to be rewritten as a loop, and proved again.
-- **Is a limit on depth acceptable?** The spec gives none, but the operations recurse, and a peer's stamp mustn't overflow a native program's stack. Trees stop at 50,000 levels, and `fork` has the same limit as `parse`, so that whatever is made can be read back.
+There are none.
 
 ## Rules that must always hold
 1. Two stamps from a fork never own the same part of the line, and each owns something.
@@ -15,9 +14,12 @@
 8. A fork is refused only where no way of sharing out the portion would keep within the limit on depth.
 9. `observe` refuses a version exactly when it has a higher count than the stamp somewhere in the stamp's own portion, and then nothing changes.
 10. Among devices that share one seed and reuse no stamp, no version is ever refused, however late or repeated it is.
+11. No text and no stamp makes a call panic for its depth, and every call gives the same answer natively, as JavaScript and as Wasm.
+12. A call's time is at most in proportion to the size of its trees.
 
 ## Other rules
 - The stamp that's forked keeps the left part of its portion, and the new one gets the right.
+- Stamps and versions are ordinary values, which can be copied, compared with `==` and used as keys.
 - A count isn't a number of events. An event may raise counts by more than 1, if that makes the tree smaller.
 - Forking, joining, observing and recovering aren't events. A fork is `:equal` to its parent.
 - `parse` accepts ASCII spaces, tabs and line breaks around tokens, leading zeros in counts, and halves that are alike, such as `(2,2)`, and tidies them. It refuses a stamp that owns nothing.

@@ -64,10 +64,9 @@ The check has two limits.
 - **So does a forged count in another's portion.** The stamp takes it and passes it on, and that portion's owner then refuses the versions of everyone who has heard of it. If it's `9223372036854775807`, and reaches the owner by a join or a recovery, it stops the events in that piece for good.
 
 ## Limits
-Each call takes at most time in proportion to the size of its trees. A stamp that's forked again and again gets a level deeper each time, so to hand out many, keep a queue of spare stamps and fork the oldest. That way 250,000 are 18 levels deep.
+Each call takes at most time in proportion to the size of its trees. An event copies the stamp's counts, which takes about a microsecond among 500 devices. A stamp that's forked again and again gets a level deeper each time, so to hand out many, keep a queue of spare stamps and fork the oldest. That way 250,000 are 18 levels deep.
 
-- A tree can be 50,000 levels deep, which a native program's stack holds with room to spare. `fork` fails with `TooSmallToFork` sooner than go deeper, and `parse` refuses deeper text.
-- **As JavaScript or Wasm, the stack runs out long before that, and the call panics.** In Node that's after some 4,000 to 7,000 levels, and a browser may hold only hundreds. A peer's text of 5,000 `(` can be enough, even as a field of a record. So there, limit how deeply a text nests before you read it.
+- A tree can be 50,000 levels deep, natively and as JavaScript or Wasm. `fork` fails with `TooSmallToFork` sooner than go deeper, and `parse` refuses deeper text. Nothing recurses, so a deep tree needs no more stack than a shallow one.
 - A count can be up to 2^63 - 1. An event fails with `CountExhausted` if every count in its portion is that high.
 
 A call that fails changes nothing.
@@ -78,11 +77,11 @@ These hold for all stamps and versions.
 - A fork is refused exactly when the portion is one piece that's 50,000 levels deep, and then no way of sharing it out would have fit. No stamp or version is ever deeper than that.
 - An event makes a stamp strictly later, and raises counts only in its own portion, to at most 1 above the stamp's highest. No other way of doing that would leave a smaller tree. It fails only if no event is possible, because every count in its portion is at the limit.
 - A join is refused exactly when the portions overlap. Otherwise it owns both, and has the higher count at every point.
-- `observe` refuses a version exactly when it has a higher count somewhere in the stamp's portion. Otherwise it keeps the higher count at every point, as `recover_from` always does. Neither changes any ownership. A stamp's next event after a recovery is after the version that it recovered from.
+- `observe` refuses a version exactly when it has a higher count somewhere in the stamp's portion. Otherwise it keeps the higher count at every point, as `recover_from` always does. Neither changes any ownership. After a recovery, an event makes the stamp later than the version that it recovered from.
 - A comparison gives the answer that comparing the counts at every point would.
 - Events on both sides of a fork are concurrent.
 - Every stamp and version, of any size, reads back as exactly what was written: by `parse`, by `read`, and as a field of a `Json` or `Bytes` record.
-- A call that fails changes nothing. Every call ends, whatever text it's given, and none panics unless the stack or memory runs out.
+- A call that fails changes nothing. Every call ends, whatever text it's given, and none panics unless memory runs out, however deep its trees are. That includes `==`, and using a stamp or version as a key.
 
 These hold among any number of devices, whose messages may be lost, late or repeated (`Network` in proved.stet).
 - Comparisons agree in full with real causality. A stamp or version is before or equal to another exactly when the other's maker had heard of all its events. So throwing away old news never loses a change.
@@ -92,15 +91,19 @@ These hold among any number of devices, whose messages may be lost, late or repe
 - Any stamp can retire into any other, and no part of the line is ever left without an owner. Once just one is left, its next event shrinks it to a single count.
 
 ### Where the proofs stop
-- They suppose that the stack and memory don't run out, and they rely on the claims of Stet's own libraries.
+- They suppose that memory doesn't run out, and that the caller has left enough stack for a few calls. They rely on the claims of Stet's own libraries.
+- They're about the Stet source, and not the JavaScript or Wasm that's made from it.
 - Those about many devices suppose that there's one seed, that no stamp is reused, and that each version that's observed was really given out by one of those stamps. Keeping to that is up to you.
 - JSON and bytes are proved for one record that has a stamp and a version, written by `encode` and read by `try_decode`. Another record's other fields, and any limit that your server puts on a message's size, are outside that.
 
 ## What's only tested
 - That malformed text, or a record that's cut short, is refused, where and why, and that text with spaces or alike halves is accepted and tidied. The proofs only say what becomes of text that this package wrote.
 - That the forked stamp keeps the left part, and which counts an event raises, and how far within that bound, when several choices are equally small.
-- That the deepest trees fit on a native program's stack, in every operation and format (test/largest.stet).
+- That the answers are the same as JavaScript and as Wasm, and that JSON and bytes never panic on the deepest trees. The gate runs every test in Node in both forms (test/js.sh, test/wasm.sh). No browser was tried.
 
-The stack's depth is checked at run time, so running out of it is a panic. Nothing checks how long a call takes, beyond running those largest stamps.
+Nothing checks how long a call takes, beyond running the deepest and widest stamps (tests/depth.tests, test/largest.stet).
+
+## How it's built
+Each tree is kept as one list of its nodes (packed.stet), and every operation is a loop. model/ defines the same operations by recursion, which is easier to reason about, and never runs. The rules above are proved of those definitions, and each loop is proved to give their answers.
 
 The idea is from "Interval Tree Clocks: A Logical Clock for Dynamic Systems", by Almeida, Baquero and Fonte (2008). The text and the exact counts differ from that paper's, so stamps can't be exchanged with other implementations.

@@ -1,5 +1,5 @@
-// How an event changes a history. It has to raise some count in its stamp's portion, and may raise
-// any of them by any amount, so it uses that freedom to keep the tree small.
+// What an event may do to a history, and what it does. The loops in ../event.stet give these
+// answers.
 
 import ./history { Count, History, highest, is_at_most }
 import ../line { Point }

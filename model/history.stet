@@ -1,4 +1,4 @@
-// What a stamp has heard of: a count of events for each point of the line.
+// What a stamp has heard of, as a tree. The loops in ../history.stet give these answers.
 
 import ../line { Point }
 import ./portion { Portion }

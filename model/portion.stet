@@ -1,4 +1,5 @@
-// The part of the line that a stamp owns.
+// The part of the line that a stamp owns, as a tree. The loops in ../portion.stet give these
+// answers.
 
 import ../line { Point }
 import ./tree { Tree, by_halves }

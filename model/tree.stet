@@ -1,4 +1,5 @@
 // A value for each point of the line, as a tree that halves the line until each piece has just one.
+// Only claims and tests use this, since it takes recursion. The code has a Packed in its place.
 
 import ../line { Point }
 

@@ -1,5 +1,4 @@
-// Runs the deepest and the widest stamps through every operation, in a built program, whose stack
-// frames aren't the size of a test's.
+// Runs the deepest and the widest stamps through every operation, in a built program.
 
 import bytes { Bytes }
 import itc { Stamp, Version }
