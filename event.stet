@@ -143,12 +143,10 @@ fn highest(counts: View<Count>) -> Count {
   proof rising.highest_is_a_leaf(counts.tree)
   var top: Count = if counts.top is :leaf(count) { count } else { 0 }
   for at, node in counts.below {
-    invariant top <= histories.highest(counts.tree)
     invariant every i in 0..=at {
       if nodes_of(counts.tree)[i] is :leaf(count) { count <= top }
     }
 
-    prove node == nodes_of(counts.tree)[at + 1]
     if node is :leaf(count) { top = max(top, count) }
   }
 

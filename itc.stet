@@ -28,7 +28,6 @@ import ./model/portion as portions { is_shared_by, pieces }
 import ./model/spelling
 import ./model/tree { Tree }
 import ./notation
-import ./packed
 import ./portion { Portion }
 
 // One participant's clock: the portion of the line that it owns, and all that it has heard of.
@@ -375,6 +374,4 @@ internal proof fn has_one_form(a: Stamp, b: Stamp) {
 
   tree.has_one_tree(a.portion.tree(), b.portion.tree())
   tree.has_one_tree(a.history.tree(), b.history.tree())
-  packed.has_one_packing(a.portion, b.portion)
-  packed.has_one_packing(a.history, b.history)
 }

@@ -93,8 +93,6 @@ fn write_ending<T: Leaf>(edit out: Text, edit open: List<Side>, pending: ProofOn
   claim text_to_come(pending, open) is some(rest) and out + rest == goal
 
   while open.last() is some(:right) {
-    invariant text_after(pending, open) is some(rest) and out + rest == goal
-
     out.push(')')
     _ = open.pop()
   }

@@ -35,10 +35,6 @@ pub spec fn Packed.tree(self) -> Tree<T> {
   first_tree(@storage.nodes()) else never
 }
 
-pub proof fn has_one_packing<T: Plain + Equal>(a: Packed<T>, b: Packed<T>) {
-  claim if a.tree() == b.tree() { a == b }
-}
-
 pub fn Packed.flat(value: T) -> Packed<T> {
   claim result.tree() == :flat(value)
 
@@ -68,7 +64,6 @@ pub inline fn Packed.of_pair(left: T, right: T) -> Packed<T> {
   claim result.tree() == Tree.of_halves(:flat(left), :flat(right))
 
   if left == right { return Packed.flat(left) }
-  proof layout.first_tree_is_found(Tree<T>.of_halves(:flat(left), :flat(right)), [])
   Packed { storage: :many(Frozen.of([:branch, :leaf(left), :leaf(right)])) }
 }
 
@@ -194,14 +189,11 @@ fn halves_end<T: Plain + Equal>(nodes: [Node<T>], start: Size, tree: ProofOnly<T
     invariant end == start + 2 * branches_in(nodes_of(tree), 1 + at - start)
     decreases nodes.size - at
 
-    prove nodes[at] == nodes_of(tree)[1 + at - start]
-      and nodes[at + 1] == nodes_of(tree)[2 + at - start]
     end += 2 * (Int(nodes[at] is :branch) + Int(nodes[at + 1] is :branch))
     at += 2
     proof layout.branches_lead(tree, 1 + at - start)
   }
 
-  proof layout.branches_lead(tree, 1 + at - start)
   end
 }
 

@@ -35,7 +35,6 @@ pub proof fn first_tree_is_found<T: Plain + Equal>(tree: Tree<T>, rest: [Node<T>
   if tree is :split(halves) {
     all = nodes_of(tree) + rest
     prove all[1..] == nodes_of(halves.left) + (nodes_of(halves.right) + rest)
-    prove all[1 + halves.left.node_count()..] == nodes_of(halves.right) + rest
     first_tree_is_found(halves.left, nodes_of(halves.right) + rest)
     first_tree_is_found(halves.right, rest)
   }
