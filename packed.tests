@@ -1,4 +1,6 @@
+import ./model/history { Count }
 import ./model/tree { Tree }
+import ./notation { counts }
 
 fn add_tree<T: Plain + Equal>(edit out: Builder<T>, tree: Tree<T>) {
   match tree {
@@ -18,33 +20,23 @@ pub fn pack<T: Plain + Equal>(tree: Tree<T>) -> Packed<T> {
   out.finish()
 }
 
-// Each digit is a leaf, and anything else is a branch.
-fn built(steps: Str) -> Packed<Int> {
-  var out = Builder<Int>.new(0)
-  for step in steps.bytes {
-    if step.to_digit(10) is some(digit) { out.add_leaf(digit) } else { out.add_branch() }
-  }
-
-  out.finish()
-}
-
 test "halves that are alike become one, as far up as that goes" {
-  expect built("^3^3^33") == Packed.flat(3)
-  expect built("^^33^32") == built("^3^32")
-  expect built("^^122").view().below == [:branch, :leaf(1), :leaf(2), :leaf(2)]
+  expect counts("(3,(3,(3,3)))") == Packed.flat(3)
+  expect counts("((3,3),(3,2))") == counts("(3,(3,2))")
+  expect counts("((1,2),2)").view().below == [:branch, :leaf(1), :leaf(2), :leaf(2)]
 }
 
 test "a cursor passes a whole subtree at once" {
-  tree = built("^^1^234")
+  tree = counts("((1,(2,3)),4)")
   var cursor = tree.cursor()
   cursor.enter()
-  expect cursor.pass().below == built("^1^23").view().below
+  expect cursor.pass().below == counts("(1,(2,3))").view().below
   expect cursor.pass().top == :leaf(4) and cursor.is_done()
 }
 
 test "a cursor that enters a leaf meets it once for each half" {
-  tree = built("^12")
-  var cursor = tree.cursor(), met = List<Node<Int>>()
+  tree = counts("(1,2)")
+  var cursor = tree.cursor(), met = List<Node<Count>>()
   for _ in 0..3 { cursor.enter() }
   while not cursor.is_done() { met.push(cursor.pass().top) }
   expect met == [:leaf(1), :leaf(1), :leaf(1), :leaf(2)]
