@@ -143,7 +143,7 @@ pub inline fn Cursor.enter(edit self) {
   }
 
   if @node is :branch {
-    @node = @below[@at]
+    @node = @below.get(@at) else misused()
     @at += 1
   } else {
     @repeats += 1
@@ -162,6 +162,7 @@ pub inline fn Cursor.pass(edit self) -> View<T> {
 
   tree: ProofOnly<Tree<T>> = proof_only(@pending.first())
   end = if @node is :branch { halves_end(@below, @at, tree) } else { @at }
+  if not (@at <= end <= @below.size) { misused() }
   subtree = View { top: @node, below: @below[@at..end], tree }
   if @repeats > 0 {
     @repeats -= 1
@@ -189,6 +190,7 @@ fn halves_end<T: Plain + Equal>(nodes: [Node<T>], start: Size, tree: ProofOnly<T
     invariant end == start + 2 * branches_in(nodes_of(tree), 1 + at - start)
     decreases nodes.size - at
 
+    if at > nodes.size - 2 { misused() }
     end += 2 * (Int(nodes[at] is :branch) + Int(nodes[at + 1] is :branch))
     at += 2
     proof layout.branches_lead(tree, 1 + at - start)
@@ -280,7 +282,7 @@ pub fn Builder.remove_left_leaf(edit self) {
 
   claim @draft == :gap(old @draft.path().above()) and @nodes.size < old @nodes.size
 
-  @nodes.truncate(@nodes.size - 2)
+  @nodes.truncate(Size.of(@nodes.size - 2) else misused())
   @draft = proof_only(:gap(@draft.path().above()))
 }
 
@@ -291,6 +293,7 @@ pub fn Builder.replace_leaf(edit self, at: Size, subtree: View<T>) {
   claim @draft is :done(whole) and grafted(old @draft.tree(), at, subtree.tree) == whole
 
   proof layout.grafting_splices(@draft.tree(), at, subtree.tree)
+  if at >= @nodes.size { misused() }
   @nodes[at] = subtree.top
   if subtree.top is :branch { @nodes.replace_range(at + 1, at + 1, copy subtree.below) }
   @draft = proof_only(:done(grafted(@draft.tree(), at, subtree.tree) else never))
@@ -303,5 +306,11 @@ pub fn Builder.finish(take self) -> Packed<T> {
 
   proof layout.first_tree_is_found(@draft.tree(), [])
   if @nodes is [:leaf(value)] { return Packed.flat(value) }
+  if @nodes.size <= 1 { misused() }
   Packed { storage: :many(Frozen.of(@nodes)) }
 }
+
+// `every_call_ends` proves that this is never reached. It stands where a guard would, because
+// `stet add` checks this file without its callers, and rejects a guard that only their claims
+// remove.
+fn misused() -> never { panic("a cursor or a builder was used outside its tree") }
