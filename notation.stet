@@ -66,6 +66,15 @@ pub type Side = left | right
 pub fn write_tree<T: Leaf>(edit out: Text, tree: Packed<T>) {
   claim out == old out + tree_text(tree.tree())
 
+  if tree.pair() is some((left, right)) {
+    if left == right { return left.write(edit out) }
+    out.push('(')
+    left.write(edit out)
+    out.push(',')
+    right.write(edit out)
+    return out.push(')')
+  }
+
   var cursor = tree.cursor(), open = List<Side>()
   while not cursor.is_done() {
     invariant text_to_come(cursor.pending, open) is some(rest)
@@ -130,6 +139,7 @@ pub fn read_tree<T: Leaf>(edit input: Scanner) -> Packed<T> fails ParseError {
       open.push(:left)
     } else {
       value = T.read(edit input)
+      if open.is_empty() { return Packed.flat(value) }  // This needs no allocation.
       proof nesting.filling_fits(out.draft.path(), :flat(value), max_levels)
       read_ending<T>(edit input, edit open, proof_only(out.draft.path()), proof_only(:flat(value)))
       out.add_leaf(value)
