@@ -15,7 +15,13 @@ There are none.
 9. `observe` refuses a version exactly when it has a higher count than the stamp somewhere in the stamp's own portion, and then nothing changes.
 10. Among devices that share one seed and reuse no stamp, no version is ever refused, however late or repeated it is.
 11. No text and no stamp makes a call panic for its depth, and every call gives the same answer natively, as JavaScript and as Wasm.
-12. A call's time is at most in proportion to the size of its trees.
+12. A call on a stamp or a version takes time at most in proportion to the size of its trees.
+13. Among replicas that share one seed, with none reused, each holds a value exactly when it has heard of its write and of no change that removed it. So those with equal versions read alike, in the same order, and none refuses a snapshot.
+14. A write is one event, and so is a deletion that removes something. Each removes all that the replica holds under its key, or else just the values that it names. Nothing else is an event.
+15. A replica's fork, change, merge or join is refused exactly when its stamp's fork, event, `observe` or join would be. A call that fails changes nothing, and no input makes one panic, on any target.
+16. Every key has a value, no two of a key's values have the same version, and each value's version is before or equal to the whole's. Reading refuses a replica or snapshot that breaks this, and any other reads back exactly.
+17. A replica never hands out its stamp, and a removed value or key leaves no marker.
+18. Reading or changing one key doesn't walk or copy the others. A merge's time grows in proportion to the number of values, even if they're all under one key.
 
 ## Other rules
 - The stamp that's forked keeps the left part of its portion, and the new one gets the right.
@@ -23,3 +29,8 @@ There are none.
 - A count isn't a number of events. An event may raise counts by more than 1, if that makes the tree smaller.
 - Forking, joining, observing and recovering aren't events. A fork is `:equal` to its parent.
 - `parse` accepts ASCII spaces, tabs and line breaks around tokens, leading zeros in counts, and halves that are alike, such as `(2,2)`, and tidies them. It refuses a stamp that owns nothing.
+- A key's values are read in the byte order of their versions' text. That says nothing about which is newer.
+- A write or deletion that's given an empty list of versions removes nothing.
+- A deletion that removes nothing is never refused, even if the counts are exhausted.
+- If a snapshot has another value under a key and version that the replica already holds, the replica keeps its own. Only an old copy's snapshot or a false one can.
+- Reading a replica or snapshot accepts its keys and values in any order, and refuses a key that's there twice. Equal replicas may write theirs in different orders.
