@@ -29,6 +29,8 @@ import ./model/spelling
 import ./model/tree { Tree }
 import ./notation
 import ./portion { Portion }
+import ./records
+import ./replica
 
 // One participant's clock: the portion of the line that it owns, and all that it has heard of.
 // A copy of a stamp owns the same portion, so only one of the copies may go on being used.
@@ -75,6 +77,10 @@ VersionAhead is Shown {
 
 pub type CountExhausted = event.CountExhausted
 pub type ParseError = scan.ParseError
+
+// One device's copy of a set of records. It has a stamp of its own, and does the syncing.
+pub type Replica<V: Owned> = replica.Replica<V>
+pub type Versioned<V: Owned> = records.Versioned<V>
 
 // Returns the first stamp, which owns the whole line and has heard of nothing. All the stamps that
 // will ever be compared have to descend from one seed.

@@ -1,0 +1,40 @@
+// One device's copy of a map from text keys to values. Users get these types from itc.stet.
+
+must only panic explicitly
+
+import ./itc { CountExhausted, Stamp, Version }
+import ./records { Records, Versioned }
+
+// A copy of a replica has the same stamp, so only one of the copies may go on being used.
+pub type Replica<V: Owned> { stamp: Stamp, records: Records<V> }
+
+pub Replica is Equal
+
+// Returns the first replica, which is empty. All that will ever sync have to descend from one seed.
+pub fn Replica.seed() -> Replica<V> { Replica { stamp: Stamp.seed(), records: Map() } }
+
+// Returns what this replica has heard of so far.
+pub fn Replica.version(self) -> Version { @stamp.version() }
+
+// Returns copies of all the key's values, in the same order on every device.
+pub fn Replica.get<V: Owned + Copy>(self, key: Str) -> List<Versioned<V>> {
+  records.values_of(@records, key)
+}
+
+// Returns the keys, in byte order.
+pub fn Replica.keys(self) -> List<Text> { @records.keys().sorted() }
+
+// Puts the value in place of all that this replica holds under the key, and returns its version.
+pub fn Replica.write(edit self, key: Str, take value: V) -> ignorable Version fails CountExhausted {
+  @stamp.event()
+  _ = @records.swap_remove(key)
+  records.add(edit @records, key, @stamp.version(), value)
+  @stamp.version()
+}
+
+// Removes all that this replica holds under the key. If that's nothing, it isn't an event.
+pub fn Replica.delete(edit self, key: Str) fails CountExhausted {
+  if not @records.has(key) { return }
+  @stamp.event()
+  _ = @records.swap_remove(key)
+}
