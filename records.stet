@@ -21,3 +21,14 @@ pub fn values_of<V: Owned + Copy>(records: Records<V>, key: Str) -> List<Version
 pub fn add<V: Owned>(edit records: Records<V>, key: Str, version: Version, take value: V) {
   records.get_or_insert(key, Map())[version] = value
 }
+
+pub fn holds<V: Owned>(records: Records<V>, key: Str, version: Version) -> Bool {
+  records.get(key) is some(held) and held.has(version)
+}
+
+// Removes the key too, if that leaves it no value.
+pub fn remove<V: Owned>(edit records: Records<V>, key: Str, versions: [Version]) {
+  edit held = records.get(key) else return
+  for version in versions { _ = held.swap_remove(version) }
+  if held.is_empty() { _ = records.swap_remove(key) }
+}

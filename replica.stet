@@ -24,10 +24,29 @@ pub fn Replica.get<V: Owned + Copy>(self, key: Str) -> List<Versioned<V>> {
 // Returns the keys, in byte order.
 pub fn Replica.keys(self) -> List<Text> { @records.keys().sorted() }
 
+// Returns the keys that have several values, in byte order.
+pub fn Replica.conflicts(self) -> List<Text> {
+  @records.keys().filter(key => @records.get(key) is some(held) and held.size > 1).sorted()
+}
+
 // Puts the value in place of all that this replica holds under the key, and returns its version.
 pub fn Replica.write(edit self, key: Str, take value: V) -> ignorable Version fails CountExhausted {
   @stamp.event()
   _ = @records.swap_remove(key)
+  records.add(edit @records, key, @stamp.version(), value)
+  @stamp.version()
+}
+
+// Like `write`, but replaces only the key's values that have these versions, such as those that
+// were on the screen when an edit began. A version that matches none is ignored.
+pub fn Replica.write_over(
+  edit self,
+  key: Str,
+  take value: V,
+  versions: [Version],
+) -> ignorable Version fails CountExhausted {
+  @stamp.event()
+  records.remove(edit @records, key, versions)
   records.add(edit @records, key, @stamp.version(), value)
   @stamp.version()
 }
@@ -37,4 +56,11 @@ pub fn Replica.delete(edit self, key: Str) fails CountExhausted {
   if not @records.has(key) { return }
   @stamp.event()
   _ = @records.swap_remove(key)
+}
+
+// Like `delete`, but removes only the key's values that have these versions.
+pub fn Replica.delete_only(edit self, key: Str, versions: [Version]) fails CountExhausted {
+  if not versions.any(version => records.holds(@records, key, version)) { return }
+  @stamp.event()
+  records.remove(edit @records, key, versions)
 }

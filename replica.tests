@@ -31,7 +31,40 @@ test "a deletion is one event if it removes something, and leaves no marker" {
 test "keys are listed in byte order" {
   var replica = Replica<Int>.seed()
   for key in ["é", "b", "a\u{0}", "😀", "", "\u{ffff}", "Z", "a"] { replica.write(key, 0) }
+  for key in ["😀", "é", "\u{ffff}", "Z"] { replica.write_over(key, 0, []) }
+  expect replica.conflicts() == ["Z", "é", "\u{ffff}", "😀"]
   expect replica.keys() == ["", "Z", "a", "a\u{0}", "b", "é", "\u{ffff}", "😀"]
+}
+
+fn versions(texts: [Str]) -> List<Version> { texts.map(text => Version.parse(text)) }
+
+test "a write that names values replaces just those, and ignores other names" {
+  var laptop = first_laptop()
+  laptop.write("body", "x")
+  laptop.write_over("title", "b", [])
+  expect shown(laptop, "title") == "a@1 b@3" and laptop.conflicts() == ["title"]
+
+  // These name another key's value, and the write's own version.
+  expect "{laptop.write_over("title", "c", versions(["2", "1", "1", "4"]))}" == "4"
+  expect shown(laptop, "title") == "b@3 c@4" and shown(laptop, "body") == "x@2"
+
+  laptop.write("title", "d")
+  expect shown(laptop, "title") == "d@5" and laptop.conflicts() == []
+}
+
+test "a deletion that names values is an event only if one of them matches" {
+  var laptop = first_laptop()
+  laptop.write_over("title", "b", [])
+  earlier = laptop
+  laptop.delete_only("title", versions(["0", "3", "(1,2)"]))
+  laptop.delete_only("title", [])
+  laptop.delete_only("body", versions(["1"]))
+  expect laptop == earlier
+
+  laptop.delete_only("title", versions(["9", "1"]))
+  expect shown(laptop, "title") == "b@2" and "{laptop.version()}" == "3"
+  laptop.delete_only("title", versions(["2"]))
+  expect laptop == Replica { stamp: Stamp.parse("1:4"), records: Map() }
 }
 
 fn exhausted() -> Replica<Text> {
@@ -44,7 +77,10 @@ test "a change that's refused changes nothing, and one that removes nothing isn'
   var replica = exhausted()
   expect replica.write(each("title", "body"), "b") fails CountExhausted {}
   expect replica.delete("title") fails CountExhausted {}
+  expect replica.write_over("title", "b", [replica.version()]) fails CountExhausted {}
+  expect replica.delete_only("title", [replica.version()]) fails CountExhausted {}
   replica.delete("body")
+  replica.delete_only("title", versions(["1"]))
   expect replica == exhausted()
 }
 
