@@ -80,6 +80,7 @@ pub type ParseError = scan.ParseError
 
 // One device's copy of a set of records. It has a stamp of its own, and does the syncing.
 pub type Replica<V: Owned> = replica.Replica<V>
+pub type Snapshot<V: Owned> = replica.Snapshot<V>
 pub type Versioned<V: Owned> = records.Versioned<V>
 
 // Returns the first stamp, which owns the whole line and has heard of nothing. All the stamps that
@@ -238,6 +239,13 @@ pub fn Version.compare(self, other: Version) -> Order {
     == every point: Point { @count_at(point) >= other.count_at(point) }
 
   order(history.is_within(@history, other.history), history.is_within(other.history, @history))
+}
+
+// Whether this version is before or equal to the other. That takes one walk, and `compare` two.
+internal fn Version.is_within(self, other: Version) -> Bool {
+  claim result == every point: Point { @count_at(point) <= other.count_at(point) }
+
+  history.is_within(@history, other.history)
 }
 
 table order(is_within_other: Bool, includes_other: Bool) -> Order {

@@ -32,3 +32,23 @@ pub fn remove<V: Owned>(edit records: Records<V>, key: Str, versions: [Version])
   for version in versions { _ = held.swap_remove(version) }
   if held.is_empty() { _ = records.swap_remove(key) }
 }
+
+// Each side has heard of just the writes that are within its version. So if it lacks a value that
+// it has heard of, that value was removed, and no marker is needed to say so.
+pub fn merge<V: Owned + Copy>(
+  edit ours: Records<V>,
+  our_version: Version,
+  theirs: Records<V>,
+  their_version: Version,
+) {
+  for key, edit held in ours {
+    held.retain((version, _) => holds(theirs, key, version) or not version.is_within(their_version))
+  }
+
+  ours.retain((_, held) => not held.is_empty())
+  for key, held in theirs {
+    for version, value in held {
+      if not version.is_within(our_version) { add(edit ours, key, version, value) }
+    }
+  }
+}

@@ -2,13 +2,19 @@
 
 must only panic explicitly
 
-import ./itc { CountExhausted, Stamp, Version }
+import ./itc { CountExhausted, Overlap, Stamp, TooSmallToFork, Version, VersionAhead }
 import ./records { Records, Versioned }
 
 // A copy of a replica has the same stamp, so only one of the copies may go on being used.
 pub type Replica<V: Owned> { stamp: Stamp, records: Records<V> }
 
 pub Replica is Equal
+
+// A replica's version and values at some moment. It owns nothing, so it's safe to copy, and to send
+// to anyone.
+pub type Snapshot<V: Owned> { version: Version, records: Records<V> }
+
+pub Snapshot is Equal
 
 // Returns the first replica, which is empty. All that will ever sync have to descend from one seed.
 pub fn Replica.seed() -> Replica<V> { Replica { stamp: Stamp.seed(), records: Map() } }
@@ -63,4 +69,31 @@ pub fn Replica.delete_only(edit self, key: Str, versions: [Version]) fails Count
   if not versions.any(version => records.holds(@records, key, version)) { return }
   @stamp.event()
   records.remove(edit @records, key, versions)
+}
+
+// Returns a replica for a new device, which has the same values and part of this one's portion.
+pub fn Replica.fork<V: Owned + Copy>(edit self) -> Replica<V> fails TooSmallToFork {
+  Replica { stamp: @stamp.fork(), records: @records }
+}
+
+pub fn Replica.snapshot<V: Owned + Copy>(self) -> Snapshot<V> {
+  Snapshot { version: @stamp.version(), records: @records }
+}
+
+// Returns what the snapshot's maker had heard of.
+pub fn Snapshot.version(self) -> Version { @version }
+
+// Hears of all that the snapshot's maker had, including what it removed. This isn't an event.
+pub fn Replica.merge<V: Owned + Copy>(edit self, snapshot: Snapshot<V>) fails VersionAhead {
+  earlier = @stamp.version()
+  @stamp.observe(snapshot.version)
+  records.merge(edit @records, earlier, snapshot.records, snapshot.version)
+}
+
+// Takes over the other replica's portion, and merges its values. That retires the other replica,
+// which mustn't be used again.
+pub fn Replica.join<V: Owned + Copy>(edit self, other: Replica<V>) fails Overlap {
+  earlier = @stamp.version()
+  @stamp.join(other.stamp)
+  records.merge(edit @records, earlier, other.records, other.version())
 }

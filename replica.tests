@@ -84,6 +84,15 @@ test "a change that's refused changes nothing, and one that removes nothing isn'
   expect replica == exhausted()
 }
 
+test "a fork that's refused changes nothing" {
+  stamp = Stamp.parse("(".repeat(50_000) + "1" + ",0)".repeat(50_000) + ":0")
+  var replica = Replica<Text> { stamp, records: Map() }
+  replica.write("title", "a")
+  earlier = replica
+  expect replica.fork() fails TooSmallToFork {}
+  expect replica == earlier
+}
+
 unique type Ticket { seat: Int }
 
 test "values needn't be comparable, or even copyable until they're read" {
