@@ -4,7 +4,10 @@ must only panic explicitly
 
 import ./itc { Version }
 
-pub type Records<V: Owned> = Map<Text, Map<Version, V>>
+pub type Records<V: Owned> = Map<Text, Map<Version, Held<V>>>
+
+// JSON can hold some types, such as a `T??`, as a record's field but not as a map's value.
+pub data Held<V: Owned> { value: V }
 
 // One of a key's values. Its version names it, in a change that removes it.
 pub data Versioned<V: Owned> { value: V, version: Version }
@@ -13,13 +16,13 @@ pub data Versioned<V: Owned> { value: V, version: Version }
 // unordered. Their text differs, and is the same on every device.
 pub fn values_of<V: Owned + Copy>(records: Records<V>, key: Str) -> List<Versioned<V>> {
   held = records.get(key) else return []
-  var values = held.map((version, value) => Versioned { value, version })
+  var values = held.map((version, each) => Versioned { value: each.value, version })
   if values.size > 1 { values.sort_by(each => each.version.text()) }
   values
 }
 
 pub fn add<V: Owned>(edit records: Records<V>, key: Str, version: Version, take value: V) {
-  records.get_or_insert(key, Map())[version] = value
+  records.get_or_insert(key, Map())[version] = Held { value }
 }
 
 pub fn holds<V: Owned>(records: Records<V>, key: Str, version: Version) -> Bool {
@@ -47,8 +50,8 @@ pub fn merge<V: Owned + Copy>(
 
   ours.retain((_, held) => not held.is_empty())
   for key, held in theirs {
-    for version, value in held {
-      if not version.is_within(our_version) { add(edit ours, key, version, value) }
+    for version, each in held {
+      if not version.is_within(our_version) { add(edit ours, key, version, each.value) }
     }
   }
 }

@@ -2,19 +2,36 @@
 
 must only panic explicitly
 
+import bytes { Bytes }
+import json { Json }
 import ./itc { CountExhausted, Overlap, Stamp, TooSmallToFork, Version, VersionAhead }
 import ./records { Records, Versioned }
 
 // A copy of a replica has the same stamp, so only one of the copies may go on being used.
 pub type Replica<V: Owned> { stamp: Stamp, records: Records<V> }
+  // Readers test these, as they do a snapshot's. They can't if they're in a generic spec function.
+  claim every _, held in @records { held.size > 0 }, "must have a value under each key"
+  claim every _, held in @records {
+    every version, _ in held { version.is_within(@stamp.version()) }
+  },
+    "must have heard of each value's version"
 
 pub Replica is Equal
+pub Replica<V: Owned + Json> is Json { carries = V.unlined }
+pub Replica<V: Owned + Bytes<For>> is Bytes { carries = V.unlined }
 
 // A replica's version and values at some moment. It owns nothing, so it's safe to copy, and to send
 // to anyone.
 pub type Snapshot<V: Owned> { version: Version, records: Records<V> }
+  claim every _, held in @records { held.size > 0 }, "must have a value under each key"
+  claim every _, held in @records {
+    every version, _ in held { version.is_within(@version) }
+  },
+    "must have heard of each value's version"
 
 pub Snapshot is Equal
+pub Snapshot<V: Owned + Json> is Json { carries = V.unlined }
+pub Snapshot<V: Owned + Bytes<For>> is Bytes { carries = V.unlined }
 
 // Returns the first replica, which is empty. All that will ever sync have to descend from one seed.
 pub fn Replica.seed() -> Replica<V> { Replica { stamp: Stamp.seed(), records: Map() } }

@@ -1,0 +1,162 @@
+// Replicas and snapshots as fields of what a user saves or sends.
+
+import bytes { Bytes }
+import itc { Replica, Snapshot }
+import json { Json }
+import ./syncing { exchange, laptop_and_phone, shown }
+
+data Saved is Json, Bytes { replica: Replica<Text> }
+data Sent is Json, Bytes { snapshot: Snapshot<Text> }
+
+// The laptop holds "b" at (2,1) and "c" at (1,2), and the phone hasn't heard of "b".
+fn in_conflict() -> (Replica<Text>, Replica<Text>) {
+  var (laptop, phone) = laptop_and_phone()
+  laptop.write("title", "b")
+  phone.write("title", "c")
+  laptop.merge(phone.snapshot())
+  (laptop, phone)
+}
+
+fn read_back<T: Json + Bytes<bytes.Anywhere> + Owned>(value: T, as_json: Bool) -> T {
+  if as_json { return json.decode<T>(json.encode(value)) }
+  bytes.try_decode<T>(bytes.encode(value)) else panic("the bytes were refused")
+}
+
+test "a replica and its snapshot read back, and then merge as the originals do" {
+  var (laptop, phone) = in_conflict()
+  as_json = each(true, false)
+  var loaded = read_back(Saved { replica: laptop }, as_json).replica
+  received = read_back(Sent { snapshot: laptop.snapshot() }, as_json).snapshot
+  expect loaded == laptop and received == laptop.snapshot()
+
+  phone.write("title", "e")
+  var twin = copy phone
+  loaded.merge(twin.snapshot())
+  twin.merge(received)
+  exchange(edit laptop, edit phone)
+  expect (loaded, twin) == (laptop, phone) and shown(twin) == "(2,3): title=e@(1,3) title=b@(2,1)"
+}
+
+const records_json = `"records":{"title":{"(2,1)":{"value":"b"},"(1,2)":{"value":"c"}}}`
+
+test "only a replica's JSON has the stamp, and neither can be read as the other" {
+  (laptop, _) = in_conflict()
+  expect json.encode(laptop) == `{"stamp":"(1,0):2",` + records_json + "}"
+  expect json.encode(laptop.snapshot()) == `{"version":"2",` + records_json + "}"
+  expect json.try_decode<Replica<Text>>(json.encode(laptop.snapshot())) is none
+  expect json.try_decode<Snapshot<Text>>(json.encode(laptop)) is none
+}
+
+// These have the same fields as a replica and a snapshot, and can hold anything.
+data Value { value: Text }
+data RawReplica is Json, Bytes { stamp: Text, records: Map<Text, Map<Text, Value>> }
+data RawSnapshot is Json, Bytes { version: Text, records: Map<Text, Map<Text, Value>> }
+
+// Whether a replica or a snapshot at version 2 is accepted, with values of these versions.
+fn is_accepted(versions: [Str]) -> Bool {
+  held = Map.of(versions, version => (Text(version), Value { value: "b" }))
+  replica = RawReplica { stamp: "(1,0):2", records: Map.of_pairs([("title", held)]) }
+  snapshot = RawSnapshot { version: "2", records: replica.records }
+  answers = [
+    json.try_decode<Replica<Text>>(json.encode(replica)) is not none,
+    json.try_decode<Snapshot<Text>>(json.encode(snapshot)) is not none,
+    bytes.try_decode<Replica<Text>>(bytes.encode(replica)) is not none,
+    bytes.try_decode<Snapshot<Text>>(bytes.encode(snapshot)) is not none,
+  ]
+
+  expect answers.all(answer => answer == answers[0])
+  answers[0]
+}
+
+test is_accepted {
+  ["(2,1)", "(1,2)"]   => true
+  ["(1,2)", "(2,1)"]   => true
+  ["2", "0"]           => true
+  []                   => false
+  ["3"]                => false
+  ["(1,2)", "(3,1)"]   => false
+  ["(1,2)", "(1, 02)"] => false
+  ["1", "(1,1)"]       => false
+  ["(1,"]              => false
+}
+
+test "a snapshot is refused if a value's version is changed to a later one, or to another's" {
+  (laptop, _) = in_conflict()
+  text = json.encode(Sent { snapshot: laptop.snapshot() })
+  expect json.try_decode<Sent>(text.replace("(2,1)", each("(3,1)", "(1,2)"))) is none
+}
+
+// If missing records were taken for none, merging the snapshot would remove every value.
+test "a snapshot is refused if its records are missing, or have a key twice" {
+  one = `"title":{"1":{"value":"a"}}`
+  rest = each("", `,"records":null`, `,"records":{` + one + "," + one + "}")
+  expect json.try_decode<Snapshot<Text>>(`{"version":"2"` + rest + "}") is none
+}
+
+test "a snapshot that's cut short anywhere is refused" {
+  (laptop, _) = in_conflict()
+  text = json.encode(Sent { snapshot: laptop.snapshot() })
+  for size in 0..text.size { expect json.try_decode<Sent>(text[..size]) is none }
+
+  packed = bytes.encode(Sent { snapshot: laptop.snapshot() })
+  for size in 0..packed.size { expect bytes.try_decode<Sent>(packed[..size]) is none }
+}
+
+test "whatever a snapshot with one damaged byte does to a replica, it can still be saved" {
+  (laptop, phone) = in_conflict()
+  packed = bytes.encode(laptop.snapshot())
+  for at in 0..packed.size {
+    for byte in 0..=255 {
+      var damaged = copy packed, receiver = copy phone
+      damaged[at] = u8(byte)
+      snapshot = bytes.try_decode<Snapshot<Text>>(damaged) else continue
+      receiver.merge(snapshot) catch _ { expect receiver == phone }
+      expect read_back(receiver, true) == receiver and read_back(receiver, false) == receiver
+    }
+  }
+}
+
+// None of these has a line of its own, or it has one for just one format.
+data Point { x: Int, y: Int = 0 }
+type Shape = dot | line(Point, Point)
+data OnlyJson is Json { rest: json.Unknown }
+
+data Assorted is Json, Bytes {
+  shapes: Replica<Shape>,
+  optionals: Replica<Int??>,
+  blobs: Snapshot<List<u8>>,
+  maps: Snapshot<Map<Int, Point>>,
+}
+
+data AssortedJson is Json { replica: Replica<OnlyJson> }
+data AssortedBytes is Bytes { replica: Replica<Duration> }
+
+fn holding<V: Owned>(key: Str, take values: List<V>) -> Replica<V> {
+  var replica = Replica<V>.seed()
+  for value in take values { replica.write_over(key, value, []) }
+  replica
+}
+
+test "any key reads back, and any type of value that a field could hold" (
+  key: Text,
+  shapes: List<Shape>,
+  optionals: List<Int??>,
+  blobs: List<List<u8>>,
+  map: Map<Int, Point>,
+) {
+  record = Assorted {
+    shapes: holding(key, shapes),
+    optionals: holding(key, optionals),
+    blobs: holding(key, blobs).snapshot(),
+    maps: holding(key, [map]).snapshot(),
+  }
+
+  expect read_back(record, true) == record and read_back(record, false) == record
+}
+
+test "values that have just one format can be saved in that one" {
+  loose = AssortedJson { replica: holding("a", [json.decode<OnlyJson>(`{"new":1}`)]) }
+  expect json.try_decode<AssortedJson>(json.encode(loose)) == loose
+  timed = AssortedBytes { replica: holding("a", [5s]) }
+  expect bytes.try_decode<AssortedBytes>(bytes.encode(timed)) == timed
+}
