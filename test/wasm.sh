@@ -1,5 +1,6 @@
 #!/bin/sh
-# Runs every test, and the largest stamps, as Wasm on Node's ordinary stack.
+# Runs every test, and the largest stamps and replicas, as Wasm on Node's ordinary stack.
 set -e
 stet test --wasm
 stet run test/largest.stet --wasm
+stet run test/many_records.stet --wasm -- untimed

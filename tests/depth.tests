@@ -2,7 +2,7 @@
 // small.
 
 import bytes { Bytes }
-import itc { ParseError, Stamp, Version }
+import itc { ParseError, Replica, Snapshot, Stamp, Version }
 import json { Json }
 
 data Saved is Json, Bytes { stamp: Stamp, version: Version }
@@ -82,4 +82,24 @@ test "an event flattens the deepest counts, whether they lie in one piece or in 
   )
   stamp.event()
   expect "{stamp.version()}" == "3"
+}
+
+test "the deepest replicas change, sync and read back" {
+  stamp = "(".repeat(49_999) + "1" + ",0)".repeat(49_999) + ":0"
+  var first = json.decode<Replica<Int>>(`{"stamp":"` + stamp + `","records":{}}`)
+  var second = first.fork()
+  first.write("key", 1)
+  theirs = second.write("key", 2)
+  first.merge(json.decode<Snapshot<Int>>(json.encode(second.snapshot())))
+  expect first.get("key").map(each => each.value) == [2, 1]
+  expect bytes.try_decode<Replica<Int>>(bytes.encode(first)) == first
+
+  first.delete_only("key", [theirs])
+  second.join(first)
+  expect second.get("key").map(each => each.value) == [1]
+}
+
+test "a flood of parentheses is refused as a value's version too" {
+  records = `{"key":{"` + "(".repeat(1_000_000) + `":{"value":1}}}`
+  expect json.decode<Snapshot<Int>>(`{"version":"1","records":` + records + "}") fails _
 }
