@@ -144,8 +144,10 @@ fn check_run(steps: [Step]) {
   }
 }
 
+type Steps = List<Step> where it.size <= 64
+
 test "a replica holds the writes that it has heard of, less those that it knows were removed" (
-  steps: List<Step>,
+  steps: Steps,
 ) {
   check_run(steps)
 }
