@@ -12,6 +12,15 @@ pub data Held<V: Owned> { value: V }
 // One of a key's values. Its version names it, in a change that removes it.
 pub data Versioned<V: Owned> { value: V, version: Version }
 
+// The claims are written in terms of this.
+pub spec fn value_at<V: Owned>(records: Records<V>, key: Str, version: Version) -> V? {
+  if records.get(key) is some(held) and held.get(version) is some(each) { each.value } else { none }
+}
+
+pub spec fn has_no_empty_key<V: Owned>(records: Records<V>) -> Bool {
+  every _, held in records { held.size > 0 }
+}
+
 // A map's own order depends on when its values arrived, and `compare` leaves concurrent versions
 // unordered. Their text differs, and is the same on every device.
 pub fn values_of<V: Owned + Copy>(records: Records<V>, key: Str) -> List<Versioned<V>> {
@@ -22,15 +31,39 @@ pub fn values_of<V: Owned + Copy>(records: Records<V>, key: Str) -> List<Version
 }
 
 pub fn add<V: Owned>(edit records: Records<V>, key: Str, version: Version, take value: V) {
+  claim every k: Text {
+    every v: Version {
+      identical(
+        value_at(records, k, v),
+        if k == key and v == version { value } else { value_at(old records, k, v) },
+      )
+    }
+  }
+
+  claim if has_no_empty_key(old records) { has_no_empty_key(records) }
+
   records.get_or_insert(key, Map())[version] = Held { value }
 }
 
 pub fn holds<V: Owned>(records: Records<V>, key: Str, version: Version) -> Bool {
+  claim result == (value_at(records, key, version) is not none)
+
   records.get(key) is some(held) and held.has(version)
 }
 
 // Removes the key too, if that leaves it no value.
 pub fn remove<V: Owned>(edit records: Records<V>, key: Str, versions: [Version]) {
+  claim every k: Text {
+    every v: Version {
+      identical(
+        value_at(records, k, v),
+        if k == key and versions.has(v) { none } else { value_at(old records, k, v) },
+      )
+    }
+  }
+
+  claim if has_no_empty_key(old records) { has_no_empty_key(records) }
+
   edit held = records.get(key) else return
   for version in versions { _ = held.swap_remove(version) }
   if held.is_empty() { _ = records.swap_remove(key) }
@@ -44,14 +77,121 @@ pub fn merge<V: Owned + Copy>(
   theirs: Records<V>,
   their_version: Version,
 ) {
+  claim is_merge(ours, old ours, our_version, theirs, their_version) and has_no_empty_key(ours)
+
+  drop_removed(edit ours, theirs, their_version)
+  spec kept = ours
+  for key, held in theirs {
+    invariant has_no_empty_key(ours)
+    invariant every k: Text {
+      every v: Version {
+        identical(
+          value_at(ours, k, v),
+          if not _rest.has(k) and not v.is_within(our_version) and holds(theirs, k, v) {
+            value_at(theirs, k, v)
+          } else {
+            value_at(kept, k, v)
+          },
+        )
+      }
+    }
+
+    add_unheard(edit ours, our_version, key, held)
+  }
+}
+
+fn drop_removed<V: Owned>(edit ours: Records<V>, theirs: Records<V>, their_version: Version) {
+  claim has_no_empty_key(ours)
+  claim every k: Text {
+    every v: Version {
+      identical(
+        value_at(ours, k, v),
+        if v.is_within(their_version) and value_at(theirs, k, v) is none {
+          none
+        } else {
+          value_at(old ours, k, v)
+        },
+      )
+    }
+  }
+
   for key, edit held in ours {
     held.retain((version, _) => holds(theirs, key, version) or not version.is_within(their_version))
   }
 
   ours.retain((_, held) => not held.is_empty())
-  for key, held in theirs {
-    for version, each in held {
-      if not version.is_within(our_version) { add(edit ours, key, version, each.value) }
+}
+
+fn add_unheard<V: Owned + Copy>(
+  edit ours: Records<V>,
+  our_version: Version,
+  key: Str,
+  held: Map<Version, Held<V>>,
+) {
+  claim if has_no_empty_key(old ours) { has_no_empty_key(ours) }
+  claim every k: Text {
+    every v: Version {
+      identical(
+        value_at(ours, k, v),
+        if k == key and not v.is_within(our_version) and held.get(v) is some(each) {
+          each.value
+        } else {
+          value_at(old ours, k, v)
+        },
+      )
     }
   }
+
+  for version, each in held {
+    invariant every k: Text {
+      every v: Version {
+        identical(
+          value_at(ours, k, v),
+          if k == key
+              and not _rest.has(v)
+              and not v.is_within(our_version)
+              and held.get(v) is some(done) {
+            done.value
+          } else {
+            value_at(old ours, k, v)
+          },
+        )
+      }
+    }
+
+    if not version.is_within(our_version) { add(edit ours, key, version, each.value) }
+  }
+}
+
+pub spec fn is_merge<V: Owned>(
+  merged: Records<V>,
+  ours: Records<V>,
+  our_version: Version,
+  theirs: Records<V>,
+  their_version: Version,
+) -> Bool {
+  every key: Text {
+    every version: Version {
+      identical(
+        value_at(merged, key, version),
+        match (value_at(ours, key, version), value_at(theirs, key, version)) {
+          (_, some(value)) if not version.is_within(our_version) => value
+          (_, none) if version.is_within(their_version) => none
+          (kept, _) => kept
+        },
+      )
+    }
+  }
+}
+
+// Restates a replica's claim about its values' versions in terms of `value_at`.
+pub proof fn within_by_lookup<V: Owned>(records: Records<V>, whole: Version) {
+  claim (every _, held in records {
+    every version, _ in held { version.is_within(whole) }
+  })
+    == every key: Text {
+      every version: Version {
+        value_at(records, key, version) is none or version.is_within(whole)
+      }
+    }
 }

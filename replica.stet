@@ -5,7 +5,7 @@ must only panic explicitly
 import bytes { Bytes }
 import json { Json }
 import ./itc { CountExhausted, Overlap, Stamp, TooSmallToFork, Version, VersionAhead }
-import ./records { Records, Versioned }
+import ./records { Records, Versioned, is_merge, value_at, within_by_lookup }
 
 // A copy of a replica has the same stamp, so only one of the copies may go on being used.
 pub type Replica<V: Owned> { stamp: Stamp, records: Records<V> }
@@ -34,7 +34,11 @@ pub Snapshot<V: Owned + Json> is Json { carries = V.unlined }
 pub Snapshot<V: Owned + Bytes<For>> is Bytes { carries = V.unlined }
 
 // Returns the first replica, which is empty. All that will ever sync have to descend from one seed.
-pub fn Replica.seed() -> Replica<V> { Replica { stamp: Stamp.seed(), records: Map() } }
+pub fn Replica.seed() -> Replica<V> {
+  claim result.stamp == Stamp.seed() and result.records.is_empty()
+
+  Replica { stamp: Stamp.seed(), records: Map() }
+}
 
 // Returns what this replica has heard of so far.
 pub fn Replica.version(self) -> Version { @stamp.version() }
@@ -54,9 +58,17 @@ pub fn Replica.conflicts(self) -> List<Text> {
 
 // Puts the value in place of all that this replica holds under the key, and returns its version.
 pub fn Replica.write(edit self, key: Str, take value: V) -> ignorable Version fails CountExhausted {
+  claim after_event(old @stamp) == if succeeds { @stamp } else { none }
+  claim if fails { identical(self, old self) }
+  claim if succeeds {
+    result == @stamp.version() and is_change(@records, old @records, key, none, result, value)
+  }
+
+  proof within_by_lookup(@records, @stamp.version())
   @stamp.event()
   _ = @records.swap_remove(key)
   records.add(edit @records, key, @stamp.version(), value)
+  proof within_by_lookup(@records, @stamp.version())
   @stamp.version()
 }
 
@@ -68,32 +80,73 @@ pub fn Replica.write_over(
   take value: V,
   versions: [Version],
 ) -> ignorable Version fails CountExhausted {
+  claim after_event(old @stamp) == if succeeds { @stamp } else { none }
+  claim if fails { identical(self, old self) }
+  claim if succeeds {
+    result == @stamp.version() and is_change(@records, old @records, key, versions, result, value)
+  }
+
+  proof within_by_lookup(@records, @stamp.version())
   @stamp.event()
   records.remove(edit @records, key, versions)
   records.add(edit @records, key, @stamp.version(), value)
+  proof within_by_lookup(@records, @stamp.version())
   @stamp.version()
 }
 
 // Removes all that this replica holds under the key. If that's nothing, it isn't an event.
 pub fn Replica.delete(edit self, key: Str) fails CountExhausted {
+  claim if (old @records).has(key) {
+    after_event(old @stamp) == if succeeds { @stamp } else { none }
+  } else {
+    succeeds and identical(self, old self)
+  }
+
+  claim if fails { identical(self, old self) }
+  claim if succeeds {
+    is_change(@records, old @records, key, none, @stamp.version(), none)
+  }
+
   if not @records.has(key) { return }
+  proof within_by_lookup(@records, @stamp.version())
   @stamp.event()
   _ = @records.swap_remove(key)
 }
 
 // Like `delete`, but removes only the key's values that have these versions.
 pub fn Replica.delete_only(edit self, key: Str, versions: [Version]) fails CountExhausted {
+  claim if any version in versions { value_at(old @records, key, version) is not none } {
+    after_event(old @stamp) == if succeeds { @stamp } else { none }
+  } else {
+    succeeds and identical(self, old self)
+  }
+
+  claim if fails { identical(self, old self) }
+  claim if succeeds {
+    is_change(@records, old @records, key, versions, @stamp.version(), none)
+  }
+
   if not versions.any(version => records.holds(@records, key, version)) { return }
+  proof within_by_lookup(@records, @stamp.version())
   @stamp.event()
   records.remove(edit @records, key, versions)
+  proof within_by_lookup(@records, @stamp.version())
 }
 
 // Returns a replica for a new device, which has the same values and part of this one's portion.
 pub fn Replica.fork<V: Owned + Copy>(edit self) -> Replica<V> fails TooSmallToFork {
+  claim after_fork(old @stamp) == if succeeds { (@stamp, result.stamp) } else { none }
+  claim if fails { identical(self, old self) }
+  claim if succeeds {
+    identical(@records, old @records) and identical(result.records, @records)
+  }
+
   Replica { stamp: @stamp.fork(), records: @records }
 }
 
 pub fn Replica.snapshot<V: Owned + Copy>(self) -> Snapshot<V> {
+  claim result.version == @stamp.version() and identical(result.records, @records)
+
   Snapshot { version: @stamp.version(), records: @records }
 }
 
@@ -102,15 +155,83 @@ pub fn Snapshot.version(self) -> Version { @version }
 
 // Hears of all that the snapshot's maker had, including what it removed. This isn't an event.
 pub fn Replica.merge<V: Owned + Copy>(edit self, snapshot: Snapshot<V>) fails VersionAhead {
+  claim after_observing(old @stamp, snapshot.version) == if succeeds { @stamp } else { none }
+  claim if fails { identical(self, old self) }
+  claim if succeeds {
+    is_merge(@records, old @records, (old @stamp).version(), snapshot.records, snapshot.version)
+  }
+
   earlier = @stamp.version()
+  proof within_by_lookup(@records, @stamp.version())
+  proof within_by_lookup(snapshot.records, snapshot.version)
   @stamp.observe(snapshot.version)
   records.merge(edit @records, earlier, snapshot.records, snapshot.version)
+  proof within_by_lookup(@records, @stamp.version())
 }
 
 // Takes over the other replica's portion, and merges its values. That retires the other replica,
 // which mustn't be used again.
 pub fn Replica.join<V: Owned + Copy>(edit self, other: Replica<V>) fails Overlap {
+  claim after_joining(old @stamp, other.stamp) == if succeeds { @stamp } else { none }
+  claim if fails { identical(self, old self) }
+  claim if succeeds {
+    is_merge(@records, old @records, (old @stamp).version(), other.records, other.stamp.version())
+  }
+
   earlier = @stamp.version()
+  proof within_by_lookup(@records, @stamp.version())
+  proof within_by_lookup(other.records, other.stamp.version())
   @stamp.join(other.stamp)
   records.merge(edit @records, earlier, other.records, other.version())
+  proof within_by_lookup(@records, @stamp.version())
+}
+
+// The claims above are written in terms of these.
+
+// Whether the records differ only in that the key's named values are gone, or all of its values if
+// there are no names, and that any new value is there with its version.
+spec fn is_change<V: Owned>(
+  after: Records<V>,
+  before: Records<V>,
+  key: Str,
+  names: [Version]?,
+  version: Version,
+  value: V?,
+) -> Bool {
+  every k: Text {
+    every v: Version {
+      identical(
+        value_at(after, k, v),
+        if k == key and v == version and value is not none {
+          value
+        } else if k == key and (names is not some(named) or named.has(v)) {
+          none
+        } else {
+          value_at(before, k, v)
+        },
+      )
+    }
+  }
+}
+
+// Each says what a bare stamp becomes, and is none if the stamp refuses.
+
+fn after_event(take stamp: Stamp) -> Stamp? {
+  stamp.event() catch _ { return none }
+  stamp
+}
+
+fn after_fork(take stamp: Stamp) -> (Stamp, Stamp)? {
+  other = stamp.fork() catch _ { return none }
+  (stamp, other)
+}
+
+fn after_observing(take stamp: Stamp, version: Version) -> Stamp? {
+  stamp.observe(version) catch _ { return none }
+  stamp
+}
+
+fn after_joining(take stamp: Stamp, other: Stamp) -> Stamp? {
+  stamp.join(other) catch _ { return none }
+  stamp
 }
