@@ -389,3 +389,12 @@ internal proof fn has_one_form(a: Stamp, b: Stamp) {
   tree.has_one_tree(a.portion.tree(), b.portion.tree())
   tree.has_one_tree(a.history.tree(), b.history.tree())
 }
+
+// So sorting versions by their text leaves no ties.
+internal proof fn has_its_own_text(a: Version, b: Version) {
+  claim if a.printed() == b.printed() { a == b }
+
+  spelling.tree_is_found(a.history.tree(), "")
+  spelling.tree_is_found(b.history.tree(), "")
+  spelling.only_one_is_found(a.printed(), a.history.tree(), b.history.tree())
+}

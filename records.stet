@@ -24,10 +24,31 @@ pub spec fn has_no_empty_key<V: Owned>(records: Records<V>) -> Bool {
 // A map's own order depends on when its values arrived, and `compare` leaves concurrent versions
 // unordered. Their text differs, and is the same on every device.
 pub fn values_of<V: Owned + Copy>(records: Records<V>, key: Str) -> List<Versioned<V>> {
+  claim is_reading(result, records, key)
+
   held = records.get(key) else return []
   var values = held.map((version, each) => Versioned { value: each.value, version })
   if values.size > 1 { values.sort_by(each => each.version.text()) }
+  prove every j in 0..values.size {
+    every i in 0..j { values[i].version != values[j].version }
+  }
+
+  prove every a: Version {
+    every b: Version { a == b or a.printed() != b.printed() }
+  } by {
+    itc.has_its_own_text(a, b)
+  }
+
   values
+}
+
+// Whether the list has each of the key's values once, in the order of their versions' text.
+pub spec fn is_reading<V: Owned>(values: [Versioned<V>], records: Records<V>, key: Str) -> Bool {
+  (every each in values { identical(value_at(records, key, each.version), each.value) })
+    and (every version: Version {
+      value_at(records, key, version) is none or any each in values { each.version == version }
+    })
+    and values.strictly_sorted((a, b) => a.version.printed() < b.version.printed())
 }
 
 pub fn add<V: Owned>(edit records: Records<V>, key: Str, version: Version, take value: V) {

@@ -45,14 +45,34 @@ pub fn Replica.version(self) -> Version { @stamp.version() }
 
 // Returns copies of all the key's values, in the same order on every device.
 pub fn Replica.get<V: Owned + Copy>(self, key: Str) -> List<Versioned<V>> {
+  claim records.is_reading(result, @records, key)
+
   records.values_of(@records, key)
 }
 
 // Returns the keys, in byte order.
-pub fn Replica.keys(self) -> List<Text> { @records.keys().sorted() }
+pub fn Replica.keys(self) -> List<Text> {
+  claim result.strictly_sorted((a, b) => a < b)
+  claim every key: Text {
+    result.has(key) == any version: Version { value_at(@records, key, version) is not none }
+  }
+
+  @records.keys().sorted()
+}
 
 // Returns the keys that have several values, in byte order.
 pub fn Replica.conflicts(self) -> List<Text> {
+  claim result.strictly_sorted((a, b) => a < b)
+  claim every key: Text { result.has(key) == has_several(@records, key) }
+
+  prove every key, held in @records {
+    if held.size > 1 {
+      value_at(@records, key, held.key_at(0)) is not none
+        and value_at(@records, key, held.key_at(1)) is not none
+        and held.key_at(0) != held.key_at(1)
+    }
+  }
+
   @records.keys().filter(key => @records.get(key) is some(held) and held.size > 1).sorted()
 }
 
@@ -210,6 +230,14 @@ spec fn is_change<V: Owned>(
           value_at(before, k, v)
         },
       )
+    }
+  }
+}
+
+spec fn has_several<V: Owned>(held: Records<V>, key: Str) -> Bool {
+  any a: Version {
+    any b: Version {
+      a != b and value_at(held, key, a) is not none and value_at(held, key, b) is not none
     }
   }
 }

@@ -72,3 +72,16 @@ pub proof fn tree_is_found<T: Numbered + Plain + Equal>(tree: Tree<T>, rest: [u8
     }
   }
 }
+
+// No text starts with two different trees.
+pub proof fn only_one_is_found(text: [u8], a: Tree<Count>, b: Tree<Count>) {
+  claim if after_tree(text, a) is not none and after_tree(text, b) is not none { a == b }
+
+  if a is :split(ours) and b is :split(theirs) and after_byte(text, '(') is some(inside) {
+    only_one_is_found(inside, ours.left, theirs.left)
+    if after_tree(inside, ours.left) is some(after_left)
+        and after_byte(after_left, ',') is some(right) {
+      only_one_is_found(right, ours.right, theirs.right)
+    }
+  }
+}
