@@ -1,10 +1,14 @@
 // Laws about several calls. This file has no "pub module" line, so the package's users can't import
 // it.
 
+part proved_replicas
+
 import bytes { Bytes }
 import json { Json }
-import ./itc { Order, Stamp, Version }
+import ./itc { Order, Replica, Snapshot, Stamp, Version }
 import ./line { Point }
+import ./records { Records, is_merge, value_at }
+import ./replica as replicas { after_event, after_fork, after_joining, after_observing, is_change }
 
 // Joining a fork restores the original exactly, whichever of the two retires.
 pub fn join_undoes_fork(original: Stamp) -> Bool {
@@ -215,6 +219,12 @@ pub fn Network.new() -> Network {
 
 pub fn Network.fork(edit self, who: Size) {
   require who < @participants.size
+
+  claim if succeeds {
+    @participants.size == old @participants.size + 1
+      and after_fork((old @participants)[who].stamp)
+        == (@participants[who].stamp, @participants[@participants.size - 1].stamp)
+  }
 
   stamp = @participants[who].stamp.fork()
   @participants.push(Participant { stamp, heard: @participants[who].heard })

@@ -19,3 +19,17 @@ test "a network reaches all four answers" {
   expect network.messages.map(each => each.version.compare(network.messages[1].version))
     == [:before, :equal, :concurrent, :after, :after]
 }
+
+test "a fleet reaches a conflict, and resolves it" {
+  var fleet = Fleet.new()
+  fleet.fork(0)
+  for who in 0..2 { fleet.change(who, "title", who, none) }
+  fleet.send(1)
+  fleet.receive(0, 0)
+  expect fleet.replicas[0].conflicts() == ["title"]
+
+  fleet.change(0, "title", none, [fleet.edits[0].version])
+  fleet.change(0, "body", none, none)
+  fleet.retire(0, 1)
+  expect fleet.edits.size == 3 and fleet.replicas[0].get("title").map(each => each.value) == [1]
+}

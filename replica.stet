@@ -206,11 +206,17 @@ pub fn Replica.join<V: Owned + Copy>(edit self, other: Replica<V>) fails Overlap
   proof within_by_lookup(@records, @stamp.version())
 }
 
-// The claims above are written in terms of these.
+// Claims are written in terms of these.
+
+internal spec fn Replica.clock(self) -> Stamp { @stamp }
+
+internal spec fn Replica.contents(self) -> Records<V> { @records }
+
+internal spec fn Snapshot.contents(self) -> Records<V> { @records }
 
 // Whether the records differ only in that the key's named values are gone, or all of its values if
 // there are no names, and that any new value is there with its version.
-spec fn is_change<V: Owned>(
+internal spec fn is_change<V: Owned>(
   after: Records<V>,
   before: Records<V>,
   key: Str,
@@ -244,22 +250,22 @@ spec fn has_several<V: Owned>(held: Records<V>, key: Str) -> Bool {
 
 // Each says what a bare stamp becomes, and is none if the stamp refuses.
 
-fn after_event(take stamp: Stamp) -> Stamp? {
+internal fn after_event(take stamp: Stamp) -> Stamp? {
   stamp.event() catch _ { return none }
   stamp
 }
 
-fn after_fork(take stamp: Stamp) -> (Stamp, Stamp)? {
+internal fn after_fork(take stamp: Stamp) -> (Stamp, Stamp)? {
   other = stamp.fork() catch _ { return none }
   (stamp, other)
 }
 
-fn after_observing(take stamp: Stamp, version: Version) -> Stamp? {
+internal fn after_observing(take stamp: Stamp, version: Version) -> Stamp? {
   stamp.observe(version) catch _ { return none }
   stamp
 }
 
-fn after_joining(take stamp: Stamp, other: Stamp) -> Stamp? {
+internal fn after_joining(take stamp: Stamp, other: Stamp) -> Stamp? {
   stamp.join(other) catch _ { return none }
   stamp
 }
