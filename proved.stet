@@ -7,7 +7,7 @@ import bytes { Bytes }
 import json { Json }
 import ./itc { Order, Replica, Snapshot, Stamp, Version }
 import ./line { Point }
-import ./records { Records, is_merge, value_at }
+import ./records { Records, Versioned, is_merge, is_reading, value_at }
 import ./replica as replicas { after_event, after_fork, after_joining, after_observing, is_change }
 
 // Joining a fork restores the original exactly, whichever of the two retires.

@@ -2,6 +2,48 @@
 
 part of proved
 
+pub data SavedRecords is Json, Bytes { replica: Replica<Text>, snapshot: Snapshot<Text> }
+
+pub proof fn replicas_read_back(saved: SavedRecords) {
+  claim json.try_decode<SavedRecords>(json.encode(saved)) == saved
+  claim bytes.try_decode<SavedRecords>(bytes.encode(saved)) == saved
+}
+
+pub type ReplicaCall =
+  | seed
+  | fork
+  | read(Text)
+  | write(Text, Int)
+  | write_over(Text, Int, List<Version>)
+  | delete(Text)
+  | delete_only(Text, List<Version>)
+  | merge(Snapshot<Int>)
+  | join(Replica<Int>)
+  | equals(Replica<Int>)
+  | decode_json(Text)
+  | decode_bytes(List<u8>)
+
+// This is `every_call_ends` for replicas, including those that were read from outside.
+pub fn every_replica_call_ends(edit replica: Replica<Int>, call: ReplicaCall) {
+  claim never panics
+  claim terminates
+
+  match call {
+    :seed => replica = Replica.seed()
+    :fork => _ = replica.fork()
+    :read(key) => _ = (replica.get(key), replica.keys(), replica.conflicts(), replica.version())
+    :write(key, value) => replica.write(key, value)
+    :write_over(key, value, versions) => replica.write_over(key, value, versions)
+    :delete(key) => replica.delete(key)
+    :delete_only(key, versions) => replica.delete_only(key, versions)
+    :merge(snapshot) => replica.merge(snapshot)
+    :join(other) => replica.join(other)
+    :equals(other) => _ = (replica == other, replica.snapshot() == other.snapshot())
+    :decode_json(text) => _ = json.try_decode<SavedRecords>(text)
+    :decode_bytes(packed) => _ = bytes.try_decode<SavedRecords>(packed)
+  }
+}
+
 // A write, or a deletion if it has no value, and what its maker held just before it.
 type Edit { key: Text, value: Int?, names: List<Version>?, before: Snapshot<Int>, version: Version }
   claim @before.version().is_within(@version)
@@ -176,6 +218,164 @@ pub fn Fleet.change(edit self, who: Size, key: Text, value: Int?, names: List<Ve
   }
 
   @replicas[who] = maker
+}
+
+pub fn equal_versions_read_alike(fleet: Fleet, one: Size, other: Size, key: Text) -> Bool {
+  require one < fleet.replicas.size, other < fleet.replicas.size
+  require fleet.replicas[one].version() == fleet.replicas[other].version()
+
+  claim result
+
+  (a, b) = (fleet.replicas[one], fleet.replicas[other])
+  values = (a.get(key), b.get(key))
+  keys = (a.keys(), b.keys())
+  conflicts = (a.conflicts(), b.conflicts())
+  proof {
+    versions_tell_what_was_heard(fleet)
+    spec devices = fleet.network.participants
+    equal_versions_hold_alike(a, devices[one].heard, b, devices[other].heard, fleet.edits)
+    readings_agree(values.0, values.1, a.contents(), b.contents(), key)
+    listings_agree(keys.0, keys.1)
+    listings_agree(conflicts.0, conflicts.1)
+  }
+
+  values.0 == values.1 and keys.0 == keys.1 and conflicts.0 == conflicts.1
+}
+
+// Once a device has heard of a write, it reads that value, unless someone who had the value then
+// changed its key. So nothing is thrown away unseen.
+pub proof fn no_write_is_lost_unseen(fleet: Fleet, who: Size, which: Size) {
+  require who < fleet.replicas.size, which < fleet.edits.size
+
+  spec write = fleet.edits[which]
+
+  claim if write.value is some(value) and write.version.is_within(fleet.replicas[who].version()) {
+    (any each in fleet.replicas[who].get(write.key) {
+      each.value == value and each.version == write.version
+    })
+      or any later in fleet.edits {
+        later.key == write.key
+          and value_at(later.before.contents(), write.key, write.version) is not none
+      }
+  }
+
+  versions_tell_what_was_heard(fleet)
+  spec heard = fleet.network.participants[who].heard
+  if heard.has(which) {
+    write_is_held(fleet.replicas[who], heard, fleet.edits, which)
+  }
+}
+
+// No late snapshot brings a value back to a device that has heard of its removal.
+pub proof fn no_removal_is_undone(fleet: Fleet, who: Size, which: Size) {
+  require who < fleet.replicas.size, which < fleet.edits.size
+
+  spec change = fleet.edits[which]
+
+  claim if change.version.is_within(fleet.replicas[who].version()) {
+    every each in fleet.replicas[who].get(change.key) {
+      not change.removed(change.key, each.version)
+    }
+  }
+
+  versions_tell_what_was_heard(fleet)
+  spec heard = fleet.network.participants[who].heard
+  if heard.has(which) {
+    removed_are_gone(fleet.replicas[who], heard, fleet.edits, which)
+  }
+}
+
+proof fn equal_versions_hold_alike(
+  a: Replica<Int>,
+  a_heard: Set<Int>,
+  b: Replica<Int>,
+  b_heard: Set<Int>,
+  edits: [Edit],
+) {
+  require holds_just(a.contents(), a_heard, edits), tells(a.version(), a_heard, edits)
+  require holds_just(b.contents(), b_heard, edits), tells(a.version(), b_heard, edits)
+
+  claim every key: Text {
+    every version: Version {
+      value_at(a.contents(), key, version) == value_at(b.contents(), key, version)
+    }
+  } by {
+    prove if value_at(a.contents(), key, version) is some(value) {
+      is_live(a_heard, edits, key, version, value) and is_live(b_heard, edits, key, version, value)
+    }
+
+    prove if value_at(b.contents(), key, version) is some(value) {
+      is_live(b_heard, edits, key, version, value) and is_live(a_heard, edits, key, version, value)
+    }
+  }
+}
+
+proof fn readings_agree(
+  a: [Versioned<Int>],
+  b: [Versioned<Int>],
+  ours: Records<Int>,
+  theirs: Records<Int>,
+  key: Text,
+) {
+  require is_reading(a, ours, key), is_reading(b, theirs, key)
+  require every version: Version {
+    value_at(ours, key, version) == value_at(theirs, key, version)
+  }
+
+  claim a == b
+
+  prove every each in a {
+    value_at(theirs, key, each.version) == each.value and b.has(each)
+  }
+
+  prove every each in b {
+    value_at(ours, key, each.version) == each.value and a.has(each)
+  }
+
+  same_members_sorted(a, b, (x, y) => x.version.printed() < y.version.printed())
+}
+
+proof fn listings_agree(a: [Text], b: [Text]) {
+  require a.strictly_sorted((x, y) => x < y), b.strictly_sorted((x, y) => x < y)
+  require every key: Text { a.has(key) == b.has(key) }
+
+  claim a == b
+
+  prove every key in a { a.has(key) and b.has(key) }
+  prove every key in b { b.has(key) and a.has(key) }
+
+  same_members_sorted(a, b, (x, y) => x < y)
+}
+
+// Applies `holds_just` to the value of one write.
+proof fn write_is_held(replica: Replica<Int>, heard: Set<Int>, edits: [Edit], which: Size) {
+  require which < edits.size, heard.has(which), holds_just(replica.contents(), heard, edits)
+
+  spec write = edits[which]
+
+  claim if write.value is some(value)
+      and not heard_removal(heard, edits, write.key, write.version) {
+    value_at(replica.contents(), write.key, write.version) == value
+  }
+
+  prove if write.value is some(value) { heard_write(heard, edits, write.key, write.version, value) }
+}
+
+// Applies it to the values that one change removed.
+proof fn removed_are_gone(replica: Replica<Int>, heard: Set<Int>, edits: [Edit], which: Size) {
+  require which < edits.size, heard.has(which), holds_just(replica.contents(), heard, edits)
+
+  spec change = edits[which]
+
+  claim every version: Version {
+    if change.removed(change.key, version) {
+      value_at(replica.contents(), change.key, version) is none
+    }
+  } by {
+    prove if value_at(replica.contents(), change.key, version) is some(value) {
+      is_live(heard, edits, change.key, version, value)
+    }
+  }
 }
 
 // Whether the changes that were heard of are just those within the version.
