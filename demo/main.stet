@@ -1,75 +1,85 @@
-// Three devices share a shopping list. Each keeps a stamp, and the version of its copy of the list.
+// Three devices share some shopping lists. Each keeps a replica, and they sync by sending
+// snapshots.
 
-import itc { Stamp, Version }
+import itc { Replica, Snapshot }
 import json { Json }
 
-// What one device sends to another. It has a version and not a stamp, so it gives away no portion.
-data Note is Json { text: Text, version: Version }
+data ShoppingList { items: List<Text> }
 
-type Device { name: Text, stamp: Stamp, note: Note }
+// What one device sends to another. It has a snapshot and not a replica, so it gives away no
+// portion.
+data Message is Json { sender: Text, lists: Snapshot<ShoppingList> }
 
-fn Device.first(name: Str) -> Device {
-  stamp = Stamp.seed()
-  Device { name, stamp, note: Note { text: "", version: stamp.version() } }
-}
+type Device { name: Text, lists: Replica<ShoppingList> }
 
+// A real app saves its replica before a fork or a snapshot leaves the device.
 fn Device.set_up(edit self, name: Str) -> Device {
-  device = Device { name, stamp: @stamp.fork(), note: @note }
+  device = Device { name, lists: @lists.fork() }
   device.report("is set up from {@name}")
   device
 }
 
-fn Device.write(edit self, text: Str) {
-  @stamp.event()
-  @note = Note { text, version: @stamp.version() }
-  @report("writes '{text}'")
+fn Device.message(self) -> Text {
+  json.encode(Message { sender: @name, lists: @lists.snapshot() })
 }
 
-fn Device.message(self) -> Text { json.encode(@note) }
+fn Device.receive(edit self, text: Str) {
+  message = json.decode<Message>(text)
+  @lists.merge(message.lists)
+  @report("hears from {message.sender}")
+}
 
-fn Device.receive(edit self, message: Str) {
-  incoming = json.decode<Note>(message)
-  @stamp.observe(incoming.version)
-  match incoming.version.compare(@note.version) {
-    :before | :equal => @report("ignores '{incoming.text}', which is old news")
-    :after => {
-      @note = incoming
-      @report("takes '{@note.text}', which is newer")
-    }
-    :concurrent => {
-      @report("finds that '{incoming.text}' conflicts with '{@note.text}'")
+fn Device.write(edit self, shop: Str, take items: List<Text>) {
+  @lists.write(shop, ShoppingList { items })
+  @report("writes {shop}")
+}
 
-      // The stamp has heard of both changes by now, so the merged list comes after both.
-      items = Set.of(@note.text.words().list() + incoming.text.words().list())
-      @write(items.keys().join(" "))
-    }
+fn Device.delete(edit self, shop: Str) {
+  @lists.delete(shop)
+  @report("deletes {shop}")
+}
+
+// The combined list names the values that went into it, so it would spare any that came meanwhile.
+fn Device.resolve_conflicts(edit self) {
+  for shop in @lists.conflicts() {
+    rivals = @lists.get(shop)
+    items = Set.of(rivals.flat_map(each => each.value.items)).keys()
+    @lists.write_over(shop, ShoppingList { items }, rivals.map(each => each.version))
+    @report("resolves {shop}")
   }
 }
 
-// The retiring device's last changes are merged first, since a join moves no data.
 fn Device.retire(edit self, take other: Device) {
-  @receive(other.message())
-  @stamp.join(other.stamp)
+  @lists.join(other.lists)
   @report("retires {other.name}")
 }
 
-fn Device.report(self, what: Str) { Console.print("{"{@stamp}".pad_end(24)}{@name} {what}") }
+fn Device.report(self, what: Str) {
+  lists = @lists.keys().map(shop => {
+    "{shop}: " + @lists.get(shop).map(each => each.value.items.join(" ")).join(" | ")
+  })
+
+  Console.print("{@name} {what}".pad_end(29) + "{@lists.version()}".pad_end(11) + lists.join("; "))
+}
 
 fn main() {
-  var laptop = Device.first("laptop")
-  laptop.write("tea")
+  var laptop = Device { name: "laptop", lists: Replica.seed() }
+  laptop.write("grocer", ["tea"])
+  laptop.write("baker", ["buns"])
   var phone = laptop.set_up("phone")
   var tablet = phone.set_up("tablet")
   delayed = laptop.message()
 
-  phone.write("tea milk")
+  phone.write("grocer", ["tea", "milk"])
+  phone.delete("baker")
   tablet.receive(phone.message())
   tablet.receive(delayed)
 
-  laptop.write("tea jam")
+  laptop.write("grocer", ["tea", "jam"])
   tablet.receive(laptop.message())
+  tablet.resolve_conflicts()
 
   laptop.retire(tablet)
   laptop.retire(phone)
-  laptop.write("tea milk jam eggs")
+  laptop.write("baker", ["rye"])
 }
