@@ -1,9 +1,86 @@
 # itc
 Interval tree clocks for Stet. They tell which changes came first, and which were made unaware of each other, among devices that come and go without any registry of names.
 
-Each device keeps a **stamp**, which owns a portion of a line and has event counts for all of it. A new device gets its stamp by forking any other, and a device that retires joins its stamp to any other. Stamps shrink again as devices rejoin.
+A **replica** keeps a set of records in sync, and is what most apps want. **Stamps** are the clocks that it's built on.
 
-Add the package with `stet add PATH/TO/THIS/FOLDER clocks/itc`, and then:
+Add the package with `stet add PATH/TO/THIS/FOLDER clocks/itc`.
+
+## Replicas
+A replica is one device's copy of a map from text keys to values of your own type. A new device gets its replica by forking any other, and a device that retires joins its replica to any other. Devices sync by sending each other **snapshots**, which may be lost, late or repeated.
+
+```stet
+import clocks/itc { Replica, Snapshot }
+import json { Json }
+
+data Message is Json { notes: Snapshot<Text> }
+
+fn main() {
+  var laptop = Replica<Text>.seed()  // Only the first device does this.
+  laptop.write("title", "Plan")
+  var phone = laptop.fork()
+
+  laptop.write("title", "Plan A")
+  phone.write("title", "Plan B")
+  message = json.encode(Message { notes: phone.snapshot() })  // Save the phone before you send this.
+  laptop.merge(json.decode<Message>(message).notes)
+
+  titles = laptop.get("title")  // Neither write knew of the other, so both are kept.
+  Console.print(titles.map(each => each.value).join(", "))  // Plan B, Plan A
+
+  laptop.write_over("title", "Plan A and B", titles.map(each => each.version))
+  phone.merge(laptop.snapshot())
+  Console.print(phone.get("title").map(each => each.value).join(", "))  // Plan A and B
+}
+```
+
+demo/main.stet is a longer example, in which three devices sync some lists and resolve a conflict. To see it, run `stet build demo/main.stet -o tmp/demo && tmp/demo`.
+
+| Call | What it does |
+|-|-|
+| `Replica<V>.seed()` | Makes the first replica, which is empty. |
+| `replica.get(key)` | Returns a list of all the key's values, each a `Versioned { value, version }`. Their order is the same on every device, and doesn't say which is newer. |
+| `replica.keys()`, `replica.conflicts()` | List the keys, or just those with several values, in byte order. |
+| `replica.write(key, value)` | Replaces all that this replica holds under the key. It returns the replica's new version, which the value carries. |
+| `replica.write_over(key, value, versions)` | The same, but replaces only the key's values that have those versions. A version that matches none is ignored. |
+| `replica.delete(key)`, `replica.delete_only(key, versions)` | Remove all the key's values, or just those, and leave no marker. One that removes nothing isn't an event. |
+| `replica.snapshot()` | Returns a `Snapshot`: the replica's version and values, without its stamp. It can be copied and sent to anyone. |
+| `replica.merge(snapshot)` | Hears of all that the snapshot's maker had, including removals. It fails with `VersionAhead` if this replica is an old copy or the snapshot is false, where it can tell. |
+| `replica.fork()` | Returns a replica for a new device, with the same values. |
+| `replica.join(other)` | Takes over the other's portion of the clock, and merges its values. It fails with `Overlap` if their portions overlap, as a copy's does. |
+| `replica.version()`, `snapshot.version()` | Return the `Version` of all that it has heard of. |
+
+Replicas and snapshots can be fields of a `Json` or `Bytes` type whenever their values can. Reading refuses a key with no value, two values of one key with the same version, and a value whose version isn't before or equal to the whole's. A saved replica has its stamp in it, so send one only to set up or retire a device.
+
+The rules under "Using it safely" apply to replicas too. Seed once, use each replica in one place, and save it before a snapshot or a fork leaves the device.
+
+### Resolving a conflict
+Values that were written unaware of each other stay side by side, even equal ones, and `conflicts()` lists their keys. `get` them, pick one or combine them, and pass that to `write_over` with the versions that you read, as above. To drop some and keep the rest, use `delete_only`. If two devices both resolve a conflict, their answers are a new one.
+
+Name versions in the same way whenever a merge can happen between reading a value and changing it, as when someone is editing. A plain `write` or `delete` would also remove whatever arrived meanwhile.
+
+### Old copies and false snapshots
+An old copy, such as a restored backup, gives out versions that its original has already used. It refuses a snapshot that shows this, with `VersionAhead`, until its own changes have caught up. There's no recovery, but it can still be read. Stop changing it, don't send its snapshots and don't join it. Get a new fork from a healthy device, and carry the values over as new writes that replace nothing:
+
+```stet
+var fresh = healthy.fork()
+for key in old_copy.keys() {
+  for each in old_copy.get(key) {
+    is_there = fresh.get(key).any(held => held.value == each.value)
+    if not is_there { fresh.write_over(key, each.value, []) }
+  }
+}
+```
+
+Compare the values, since their versions can't be trusted. This also brings back any that others have replaced or deleted since the backup, and doesn't carry the old copy's deletions. So have someone look over the result, and then throw the old copy away.
+
+A merge believes a snapshot, and takes any value that it has heard of and lacks as removed. **So a bad one loses data without any error,** and the loss spreads to every device that syncs with its receiver.
+- **An old copy's snapshot isn't refused by other devices.** Its new writes can pass for ones that were already removed, and it can remove the values that its original wrote after the backup. Devices with equal versions may then read differently.
+- **A false snapshot can remove every value, or plant its own.** It can also claim counts in another device's portion. That device then refuses the snapshots of everyone who took it, and the others can take its next writes for ones that were removed. Nothing here checks who sent a snapshot, or that it's undamaged, so do that before you merge it.
+
+## Stamps
+Each device keeps a stamp, which owns a portion of a line and has event counts for all of it. Stamps fork and join as replicas do, and shrink again as devices rejoin.
+
+**With bare stamps, syncing records one at a time loses data.** Observing a version means hearing of *every* change before it. Say that a laptop changes a title and then a body. The phone gets only the body, observes its version, and changes the title. The laptop's title, at `(1,0)`, is now "before" the phone's, at `2`, and is thrown away unseen. So send all the data that a version stands for, or use a replica.
 
 ```stet
 import clocks/itc { Stamp, Version }
@@ -25,8 +102,6 @@ fn main() {
   Console.print("{laptop}")  // 1:1
 }
 ```
-
-demo/main.stet is a longer example, in which three devices sync a list and resolve a conflict. To see it, run `stet build demo/main.stet -o tmp/demo && tmp/demo`.
 
 | Call | What it does |
 |-|-|
@@ -50,7 +125,7 @@ A stamp is written as its two trees. `(1,0):(3,(2,0))` owns the left half of the
 - **Save and send the text whole.** It has no checksum, so `1:12` that's cut short reads as the older `1:1`. A `Json` or `Bytes` record that's cut short is refused, so prefer those.
 - **Check who sent a version or a stamp.** Nothing here does. `observe` believes every count outside the stamp's own portion, and `join` and `recover_from` believe them all.
 
-## When a version is refused
+## When a stamp refuses a version
 Only a stamp's own events raise the counts in its portion. So `VersionAhead` means that the stamp is an old copy, such as a restored backup, or that the version is false. Nothing has changed. Observe a message's version before you compare it or use its data, and after a refusal do neither.
 
 - **If the stamp can't be an old copy,** the version is forged or damaged. Drop the message, and go on.
@@ -64,10 +139,12 @@ The check has two limits.
 - **So does a forged count in another's portion.** The stamp takes it and passes it on, and that portion's owner then refuses the versions of everyone who has heard of it. If it's `9223372036854775807`, and reaches the owner by a join or a recovery, it stops the events in that piece for good.
 
 ## Limits
-Each call takes at most time in proportion to the size of its trees. An event copies the stamp's counts, which takes about a microsecond among 500 devices. A stamp that's forked again and again gets a level deeper each time, so to hand out many, keep a queue of spare stamps and fork the oldest. That way 250,000 are 18 levels deep.
+Each call on a stamp or a version takes at most time in proportion to the size of its trees. An event copies the stamp's counts, which takes about a microsecond among 500 devices. A stamp that's forked again and again gets a level deeper each time, so to hand out many, keep a queue of spare stamps and fork the oldest. That way 250,000 are 18 levels deep.
 
 - A tree can be 50,000 levels deep, natively and as JavaScript or Wasm. `fork` fails with `TooSmallToFork` sooner than go deeper, and `parse` refuses deeper text. Nothing recurses, so a deep tree needs no more stack than a shallow one.
 - A count can be up to 2^63 - 1. An event fails with `CountExhausted` if every count in its portion is that high.
+
+A replica's forks and changes fail where its stamp's would. Reading or changing one key doesn't walk or copy the others. A snapshot or a fork copies every value. A merge, or reading a snapshot, may walk the whole's version once for each value, so its time grows with the number of values times the number of devices. Limit the size of what you accept from others.
 
 A call that fails changes nothing.
 
@@ -90,20 +167,36 @@ These hold among any number of devices, whose messages may be lost, late or repe
 - A new event is never before or equal to another stamp, or to a version that was sent earlier.
 - Any stamp can retire into any other, and no part of the line is ever left without an owner. Once just one is left, its next event shrinks it to a single count.
 
+These hold for all replicas and snapshots.
+- A write or a deletion removes just the values that it should, and a write adds its own under the replica's new version. Each is exactly one event of the stamp's, except that a deletion that removes nothing changes nothing.
+- A fork and a snapshot have the same values. A fork, a change, a merge or a join is refused exactly when the bare stamp's would be, and then nothing changes.
+- `get` returns each of the key's values once, in an order that depends only on their versions. `keys` and `conflicts` list just the right keys, in byte order.
+- No key is ever without a value, and no value's version is beyond the whole's, even after reading or merging something false.
+- They read back from JSON and bytes as exactly what was written. Every call ends, and none panics unless memory runs out. That includes `==`, and reading any text or bytes.
+
+These hold among any number of replicas, whose snapshots may be lost, late or repeated (`Fleet` in proved_replicas.stet).
+- Each holds a value exactly when it has heard of its write, and of no change that removed it. So no write is thrown away unless a device that held it changed its key, and no late snapshot brings a removed value back.
+- Those with equal versions give the same answers to `get`, `keys` and `conflicts`.
+- No snapshot, change or join is ever refused.
+
 ### Where the proofs stop
 - They suppose that memory doesn't run out, and that the caller has left enough stack for a few calls. They rely on the claims of Stet's own libraries.
 - They're about the Stet source, and not the JavaScript or Wasm that's made from it.
-- Those about many devices suppose that there's one seed, that no stamp is reused, and that each version that's observed was really given out by one of those stamps. Keeping to that is up to you.
-- JSON and bytes are proved for one record that has a stamp and a version, written by `encode` and read by `try_decode`. Another record's other fields, and any limit that your server puts on a message's size, are outside that.
+- Those about many devices suppose that there's one seed, that no stamp or replica is reused, and that each version that's observed, or snapshot that's merged, was really given out by one of those. Keeping to that is up to you.
+- A replica's calls are proved with `Int` values, and its saving with `Text`. The code never looks inside a value, but your own type's format is up to you.
+- JSON and bytes are proved for one record that has a stamp and a version, and one that has a replica and a snapshot, written by `encode` and read by `try_decode`. Another record's other fields, and any limit that your server puts on a message's size, are outside that.
 
 ## What's only tested
 - That malformed text, or a record that's cut short, is refused, where and why, and that text with spaces or alike halves is accepted and tidied. The proofs only say what becomes of text that this package wrote.
 - That the forked stamp keeps the left part, and which counts an event raises, and how far within that bound, when several choices are equally small.
+- That values of other types read back, that a value's version is refused if it's there twice, and the harm that an old copy or a false snapshot does (tests/saving.tests, tests/harm.tests).
 - That the answers are the same as JavaScript and as Wasm, and that JSON and bytes never panic on the deepest trees. The gate runs every test in Node in both forms (test/js.sh, test/wasm.sh). No browser was tried.
 
-Nothing checks how long a call takes, beyond running the deepest and widest stamps (tests/depth.tests, test/largest.stet).
+Writing 100,000 keys on ten replicas and merging them through JSON has to take under 10 seconds natively (test/many_records.stet). Nothing else checks how long a call takes, beyond running 100,000 values under one key, and the deepest and widest stamps (tests/depth.tests, test/largest.stet).
 
 ## How it's built
 Each tree is kept as one list of its nodes (packed.stet), and every operation is a loop. model/ defines the same operations by recursion, which is easier to reason about, and never runs. The rules above are proved of those definitions, and each loop is proved to give their answers.
+
+A replica (replica.stet) is a stamp and a map from each key and version to a value (records.stet). Its version says which writes it has heard of, so one that it has heard of and lacks was removed. That's why it needs no markers, and why a snapshot has to be whole.
 
 The idea is from "Interval Tree Clocks: A Logical Clock for Dynamic Systems", by Almeida, Baquero and Fonte (2008). The text and the exact counts differ from that paper's, so stamps can't be exchanged with other implementations.

@@ -1,5 +1,15 @@
 // Interval tree clocks tell which changes came first, among participants who come and go without
-// any registry of names.
+// any registry of names. To keep a set of records in sync, use a Replica.
+//
+//     var laptop = Replica<Text>.seed()  // Do this once, for the first device.
+//     var phone = laptop.fork()
+//     laptop.write("title", "a")
+//     phone.write("title", "b")
+//     laptop.merge(phone.snapshot())
+//     expect laptop.conflicts() == ["title"]
+//
+// A Stamp is the bare clock. To observe a version is to hear of every change before it, so data
+// that's sent a record at a time can be lost (README.md).
 //
 //     var laptop = Stamp.seed()  // Do this once, for the first participant.
 //     var phone = laptop.fork()

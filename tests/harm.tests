@@ -1,0 +1,88 @@
+// What README.md warns of, and the way out that it gives.
+
+import itc { Replica, Snapshot, Stamp, VersionAhead }
+import json
+import ./syncing { exchange, laptop_and_phone, shown }
+
+test "with bare stamps, hearing of a later change makes an unseen one pass for old news" {
+  var laptop = Stamp.seed()
+  var phone = laptop.fork()
+  laptop.event()
+  title = laptop.version()
+  laptop.event()
+  phone.observe(laptop.version())  // Only the body arrives.
+  phone.event()
+  expect "{title}" == "(1,0)" and "{phone.version()}" == "2"
+  expect title.compare(phone.version()) == :before
+}
+
+test "with replicas, the same changes are a conflict, or else the phone had the laptop's title" {
+  var (laptop, phone) = laptop_and_phone()
+  laptop.write("title", "b")
+  laptop.write("body", "x")
+  if each(true, false) {
+    phone.merge(laptop.snapshot())
+    expect shown(phone) == "(3,1): body=x@(3,1) title=b@(2,1)"
+  } else {
+    phone.write("title", "c")
+    exchange(edit laptop, edit phone)
+    expect shown(phone) == "(3,2): body=x@(3,1) title=c@(1,2) title=b@(2,1)"
+  }
+}
+
+test "a false snapshot can remove every value, and the loss spreads" {
+  var (laptop, phone) = laptop_and_phone()
+  phone.merge(json.decode<Snapshot<Text>>(`{"version":"1","records":{}}`))
+  expect shown(phone) == "1:" and shown(laptop) == "1: title=a@1"
+  laptop.merge(phone.snapshot())
+  expect shown(laptop) == "1:"
+}
+
+test "a false snapshot can plant a value, and get its receiver's snapshots refused" {
+  var (laptop, phone) = laptop_and_phone()
+  forged = `{"version":"(9,1)","records":{"title":{"(9,1)":{"value":"forged"}}}}`
+  phone.merge(json.decode<Snapshot<Text>>(forged))
+  expect shown(phone) == "(9,1): title=forged@(9,1)"
+  expect laptop.merge(phone.snapshot()) fails VersionAhead {}
+}
+
+// The laptop wrote "b" after its backup, and the phone has that. The restored backup wrote "z".
+fn old_copy_and_phone(key: Str) -> (Replica<Text>, Replica<Text>) {
+  var (laptop, phone) = laptop_and_phone()
+  var restored = copy laptop
+  laptop.write("title", "b")
+  phone.merge(laptop.snapshot())
+  restored.write(key, "z")
+  (restored, phone)
+}
+
+test "an old copy's snapshot isn't refused, and loses both its own write and the original's" {
+  var (restored, phone) = old_copy_and_phone("note")
+  phone.merge(restored.snapshot())
+  expect shown(phone) == "(2,1):"
+}
+
+test "where an old copy has reused a key's version, each side keeps its own value" {
+  var (restored, phone) = old_copy_and_phone("title")
+  exchange(edit restored, edit phone)
+  expect shown(restored) == "(2,1): title=z@(2,1)" and shown(phone) == "(2,1): title=b@(2,1)"
+}
+
+test "an old copy's values are carried to a new fork, and replace nothing there" {
+  var (old_copy, healthy) = old_copy_and_phone("title")
+  old_copy.write("note", "n")
+  old_copy.write("same", "s")
+  healthy.write("same", "s")
+
+  var fresh = healthy.fork()
+  for key in old_copy.keys() {
+    for each in old_copy.get(key) {
+      is_there = fresh.get(key).any(held => held.value == each.value)
+      if not is_there { fresh.write_over(key, each.value, []) }
+    }
+  }
+
+  healthy.merge(fresh.snapshot())
+  expect healthy.keys().map(key => healthy.get(key).map(each => each.value).sorted().join(" "))
+    == ["n", "s", "b z"]
+}
