@@ -172,7 +172,8 @@ These hold for all replicas and snapshots.
 - A fork and a snapshot have the same values. A fork, a change, a merge or a join is refused exactly when the bare stamp's would be, and then nothing changes.
 - `get` returns each of the key's values once, in an order that depends only on their versions. `keys` and `conflicts` list just the right keys, in byte order.
 - No key is ever without a value, and no value's version is beyond the whole's, even after reading or merging something false.
-- They read back from JSON and bytes as exactly what was written. Every call ends, and none panics unless memory runs out. That includes `==`, and reading any text or bytes.
+- Each is saved as a stand-in, which reads back from JSON and bytes exactly, and converts back to the same replica or snapshot.
+- Every call ends, and none panics unless memory runs out. That includes `==`, saving, and reading any text or bytes.
 
 These hold among any number of replicas, whose snapshots may be lost, late or repeated (`Fleet` in proved_replicas.stet).
 - Each holds a value exactly when it has heard of its write, and of no change that removed it. So no write is thrown away unless a device that held it changed its key, and no late snapshot brings a removed value back.
@@ -183,13 +184,13 @@ These hold among any number of replicas, whose snapshots may be lost, late or re
 - They suppose that memory doesn't run out, and that the caller has left enough stack for a few calls. They rely on the claims of Stet's own libraries.
 - They're about the Stet source, and not the JavaScript or Wasm that's made from it.
 - Those about many devices suppose that there's one seed, that no stamp or replica is reused, and that each version that's observed, or snapshot that's merged, was really given out by one of those. Keeping to that is up to you.
-- A replica's calls are proved with `Int` values, and its saving with `Text`. The code never looks inside a value, but your own type's format is up to you.
-- JSON and bytes are proved for one record that has a stamp and a version, and one that has a replica and a snapshot, written by `encode` and read by `try_decode`. Another record's other fields, and any limit that your server puts on a message's size, are outside that.
+- A replica's calls are proved with `Int` values, and its stand-in's formats with `Text`. The code never looks inside a value, but your own type's format is up to you.
+- JSON and bytes are proved for one record that has a stamp and a version, and one that has the two stand-ins, written by `encode` and read by `try_decode`. Another record's other fields, and any limit that your server puts on a message's size, are outside that.
 
 ## What's only tested
 - That malformed text, or a record that's cut short, is refused, where and why, and that text with spaces or alike halves is accepted and tidied. The proofs only say what becomes of text that this package wrote.
 - That the forked stamp keeps the left part, and which counts an event raises, and how far within that bound, when several choices are equally small.
-- That values of other types read back, that a value's version is refused if it's there twice, and the harm that an old copy or a false snapshot does (tests/saving.tests, tests/harm.tests).
+- That a replica or a snapshot reads back from end to end, with values of several types, that a value's version is refused if it's there twice, and the harm that an old copy or a false snapshot does (tests/saving.tests, tests/harm.tests).
 - That the answers are the same as JavaScript and as Wasm, and that JSON and bytes never panic on the deepest trees. The gate runs every test in Node in both forms (test/js.sh, test/wasm.sh). No browser was tried.
 
 Writing 100,000 keys on ten replicas and merging them through JSON has to take under 10 seconds natively (test/many_records.stet). Nothing else checks how long a call takes, beyond running 100,000 values under one key, and the deepest and widest stamps (tests/depth.tests, test/largest.stet).

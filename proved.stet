@@ -8,7 +8,9 @@ import json { Json }
 import ./itc { Order, Replica, Snapshot, Stamp, Version }
 import ./line { Point }
 import ./records { Records, Versioned, is_merge, is_reading, value_at }
-import ./replica as replicas { after_event, after_fork, after_joining, after_observing, is_change }
+import ./replica as replicas {
+  SavedReplica, SavedSnapshot, after_event, after_fork, after_joining, after_observing, is_change,
+}
 
 // Joining a fork restores the original exactly, whichever of the two retires.
 pub fn join_undoes_fork(original: Stamp) -> Bool {

@@ -2,12 +2,21 @@
 
 part of proved
 
-pub data SavedRecords is Json, Bytes { replica: Replica<Text>, snapshot: Snapshot<Text> }
+// A format writes a replica or a snapshot as its stand-in, so it reads back in two steps.
 
-pub proof fn replicas_read_back(saved: SavedRecords) {
-  claim json.try_decode<SavedRecords>(json.encode(saved)) == saved
-  claim bytes.try_decode<SavedRecords>(bytes.encode(saved)) == saved
+pub data StandIns is Json, Bytes { replica: SavedReplica<Text>, snapshot: SavedSnapshot<Text> }
+
+pub proof fn stand_ins_read_back(saved: StandIns) {
+  claim json.try_decode<StandIns>(json.encode(saved)) == saved
+  claim bytes.try_decode<StandIns>(bytes.encode(saved)) == saved
 }
+
+pub proof fn stand_ins_lose_nothing(replica: Replica<Int>, snapshot: Snapshot<Int>) {
+  claim if replica.is_valid() { Replica<Int>.from_stand_in(replica.stand_in()) == replica }
+  claim if snapshot.is_valid() { Snapshot<Int>.from_stand_in(snapshot.stand_in()) == snapshot }
+}
+
+data SavedRecords is Json, Bytes { replica: Replica<Int>, snapshot: Snapshot<Int> }
 
 pub type ReplicaCall =
   | seed
@@ -20,6 +29,7 @@ pub type ReplicaCall =
   | merge(Snapshot<Int>)
   | join(Replica<Int>)
   | equals(Replica<Int>)
+  | encode
   | decode_json(Text)
   | decode_bytes(List<u8>)
 
@@ -39,6 +49,10 @@ pub fn every_replica_call_ends(edit replica: Replica<Int>, call: ReplicaCall) {
     :merge(snapshot) => replica.merge(snapshot)
     :join(other) => replica.join(other)
     :equals(other) => _ = (replica == other, replica.snapshot() == other.snapshot())
+    :encode => {
+      saved = SavedRecords { replica, snapshot: replica.snapshot() }
+      _ = (json.encode(saved), bytes.encode(saved))
+    }
     :decode_json(text) => _ = json.try_decode<SavedRecords>(text)
     :decode_bytes(packed) => _ = bytes.try_decode<SavedRecords>(packed)
   }
@@ -46,7 +60,7 @@ pub fn every_replica_call_ends(edit replica: Replica<Int>, call: ReplicaCall) {
 
 // A write, or a deletion if it has no value, and what its maker held just before it.
 type Edit { key: Text, value: Int?, names: List<Version>?, before: Snapshot<Int>, version: Version }
-  claim @before.version().is_within(@version)
+  claim @before.is_valid() and @before.version().is_within(@version)
 
 spec fn Edit.removed(self, key: Str, version: Version) -> Bool {
   key == @key
@@ -66,8 +80,12 @@ pub type Fleet {
   claim @replicas.size == @network.participants.size
     and @snapshots.size == @network.messages.size
     and @edits.size == @network.changes.size
-  claim every i, each in @replicas { each.clock() == @network.participants[i].stamp }
-  claim every i, each in @snapshots { each.version() == @network.messages[i].version }
+  claim every i, each in @replicas {
+    each.is_valid() and each.clock() == @network.participants[i].stamp
+  }
+  claim every i, each in @snapshots {
+    each.is_valid() and each.version() == @network.messages[i].version
+  }
   claim every i, each in @edits { each.version == @network.changes[i].after }
   claim every i, each in @replicas {
     holds_just(each.contents(), @network.participants[i].heard, @edits)
@@ -407,8 +425,6 @@ proof fn removals_follow_writes(version: Version, heard: Set<Int>, edits: [Edit]
         if each.removed(key, written) { written.is_within(each.version) }
       }
     }
-  } by {
-    records.within_by_lookup(each.before.contents(), each.before.version())
   }
 }
 

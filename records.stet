@@ -21,6 +21,23 @@ pub spec fn has_no_empty_key<V: Owned>(records: Records<V>) -> Bool {
   every _, held in records { held.size > 0 }
 }
 
+// Whether each key has a value, and each value's version is before or equal to the whole's.
+pub spec fn is_valid<V: Owned>(records: Records<V>, whole: Version) -> Bool {
+  has_no_empty_key(records) and every key: Text {
+    every version: Version {
+      value_at(records, key, version) is none or version.is_within(whole)
+    }
+  }
+}
+
+pub fn can_be_held<V: Owned>(records: Records<V>, whole: Version) -> Bool {
+  claim result == is_valid(records, whole)
+
+  records.all(
+    (_, held) => not held.is_empty() and held.all((version, _) => version.is_within(whole))
+  )
+}
+
 // A map's own order depends on when its values arrived, and `compare` leaves concurrent versions
 // unordered. Their text differs, and is the same on every device.
 pub fn values_of<V: Owned + Copy>(records: Records<V>, key: Str) -> List<Versioned<V>> {
@@ -86,7 +103,15 @@ pub fn remove<V: Owned>(edit records: Records<V>, key: Str, versions: [Version])
   claim if has_no_empty_key(old records) { has_no_empty_key(records) }
 
   edit held = records.get(key) else return
-  for version in versions { _ = held.swap_remove(version) }
+  spec before = held
+  for at, version in versions {
+    invariant every v: Version {
+      identical(held.get(v), if versions[..at].has(v) { none } else { before.get(v) })
+    }
+
+    _ = held.swap_remove(version)
+  }
+
   if held.is_empty() { _ = records.swap_remove(key) }
 }
 
@@ -137,6 +162,20 @@ fn drop_removed<V: Owned>(edit ours: Records<V>, theirs: Records<V>, their_versi
   }
 
   for key, edit held in ours {
+    // The prover can find this by itself, but only after a long search.
+    invariant every k: Text {
+      every v: Version {
+        identical(
+          value_at(ours, k, v),
+          if not _rest.has(k) and v.is_within(their_version) and value_at(theirs, k, v) is none {
+            none
+          } else {
+            value_at(old ours, k, v)
+          },
+        )
+      }
+    }
+
     held.retain((version, _) => holds(theirs, key, version) or not version.is_within(their_version))
   }
 
@@ -203,16 +242,4 @@ pub spec fn is_merge<V: Owned>(
       )
     }
   }
-}
-
-// Restates a replica's claim about its values' versions in terms of `value_at`.
-pub proof fn within_by_lookup<V: Owned>(records: Records<V>, whole: Version) {
-  claim (every _, held in records {
-    every version, _ in held { version.is_within(whole) }
-  })
-    == every key: Text {
-      every version: Version {
-        value_at(records, key, version) is none or version.is_within(whole)
-      }
-    }
 }

@@ -5,37 +5,60 @@ must only panic explicitly
 import bytes { Bytes }
 import json { Json }
 import ./itc { CountExhausted, Overlap, Stamp, TooSmallToFork, Version, VersionAhead }
-import ./records { Records, Versioned, is_merge, value_at, within_by_lookup }
+import ./records { Records, Versioned, is_merge, value_at }
 
 // A copy of a replica has the same stamp, so only one of the copies may go on being used.
 pub type Replica<V: Owned> { stamp: Stamp, records: Records<V> }
-  // Readers test these, as they do a snapshot's. They can't if they're in a generic spec function.
-  claim every _, held in @records { held.size > 0 }, "must have a value under each key"
-  claim every _, held in @records {
-    every version, _ in held { version.is_within(@stamp.version()) }
-  },
-    "must have heard of each value's version"
 
 pub Replica is Equal
-pub Replica<V: Owned + Json> is Json { carries = V.unlined }
-pub Replica<V: Owned + Bytes<For>> is Bytes { carries = V.unlined }
 
 // A replica's version and values at some moment. It owns nothing, so it's safe to copy, and to send
 // to anyone.
 pub type Snapshot<V: Owned> { version: Version, records: Records<V> }
-  claim every _, held in @records { held.size > 0 }, "must have a value under each key"
-  claim every _, held in @records {
-    every version, _ in held { version.is_within(@version) }
-  },
-    "must have heard of each value's version"
 
 pub Snapshot is Equal
-pub Snapshot<V: Owned + Json> is Json { carries = V.unlined }
-pub Snapshot<V: Owned + Bytes<For>> is Bytes { carries = V.unlined }
+
+// Formats write these in place of a replica and a snapshot, so that what's read can be checked.
+// Their fields are private, since anyone can call `stand_in`.
+internal type SavedReplica<V: Owned> { stamp: Stamp, records: Records<V> }
+internal type SavedSnapshot<V: Owned> { version: Version, records: Records<V> }
+
+pub SavedReplica<V: Owned + Json> is Json { carries = V.unlined }
+pub SavedReplica<V: Owned + Bytes<For>> is Bytes { carries = V.unlined }
+pub SavedSnapshot<V: Owned + Json> is Json { carries = V.unlined }
+pub SavedSnapshot<V: Owned + Bytes<For>> is Bytes { carries = V.unlined }
+
+const invalid_records = "must have a value under each key, and have heard of each value's version"
+
+pub Replica<V: Owned + Copy> is StandIn {
+  rejection = invalid_records
+
+  fn stand_in(self) -> SavedReplica<V> { SavedReplica { stamp: @stamp, records: @records } }
+
+  fn from_stand_in(take saved: SavedReplica<V>) -> Replica<V>? {
+    claim result is not some(replica) or replica.is_valid()
+
+    if not records.can_be_held(saved.records, saved.stamp.version()) { return none }
+    Replica { stamp: saved.stamp, records: saved.records }
+  }
+}
+
+pub Snapshot<V: Owned + Copy> is StandIn {
+  rejection = invalid_records
+
+  fn stand_in(self) -> SavedSnapshot<V> { SavedSnapshot { version: @version, records: @records } }
+
+  fn from_stand_in(take saved: SavedSnapshot<V>) -> Snapshot<V>? {
+    claim result is not some(snapshot) or snapshot.is_valid()
+
+    if not records.can_be_held(saved.records, saved.version) { return none }
+    Snapshot { version: saved.version, records: saved.records }
+  }
+}
 
 // Returns the first replica, which is empty. All that will ever sync have to descend from one seed.
 pub fn Replica.seed() -> Replica<V> {
-  claim result.stamp == Stamp.seed() and result.records.is_empty()
+  claim result.stamp == Stamp.seed() and result.records.is_empty() and result.is_valid()
 
   Replica { stamp: Stamp.seed(), records: Map() }
 }
@@ -53,8 +76,10 @@ pub fn Replica.get<V: Owned + Copy>(self, key: Str) -> List<Versioned<V>> {
 // Returns the keys, in byte order.
 pub fn Replica.keys(self) -> List<Text> {
   claim result.strictly_sorted((a, b) => a < b)
-  claim every key: Text {
-    result.has(key) == any version: Version { value_at(@records, key, version) is not none }
+  claim if @is_valid() {
+    every key: Text {
+      result.has(key) == any version: Version { value_at(@records, key, version) is not none }
+    }
   }
 
   @records.keys().sorted()
@@ -80,15 +105,14 @@ pub fn Replica.conflicts(self) -> List<Text> {
 pub fn Replica.write(edit self, key: Str, take value: V) -> ignorable Version fails CountExhausted {
   claim after_event(old @stamp) == if succeeds { @stamp } else { none }
   claim if fails { identical(self, old self) }
+  claim if (old self).is_valid() { @is_valid() }
   claim if succeeds {
     result == @stamp.version() and is_change(@records, old @records, key, none, result, value)
   }
 
-  proof within_by_lookup(@records, @stamp.version())
   @stamp.event()
   _ = @records.swap_remove(key)
   records.add(edit @records, key, @stamp.version(), value)
-  proof within_by_lookup(@records, @stamp.version())
   @stamp.version()
 }
 
@@ -102,15 +126,14 @@ pub fn Replica.write_over(
 ) -> ignorable Version fails CountExhausted {
   claim after_event(old @stamp) == if succeeds { @stamp } else { none }
   claim if fails { identical(self, old self) }
+  claim if (old self).is_valid() { @is_valid() }
   claim if succeeds {
     result == @stamp.version() and is_change(@records, old @records, key, versions, result, value)
   }
 
-  proof within_by_lookup(@records, @stamp.version())
   @stamp.event()
   records.remove(edit @records, key, versions)
   records.add(edit @records, key, @stamp.version(), value)
-  proof within_by_lookup(@records, @stamp.version())
   @stamp.version()
 }
 
@@ -123,12 +146,12 @@ pub fn Replica.delete(edit self, key: Str) fails CountExhausted {
   }
 
   claim if fails { identical(self, old self) }
+  claim if (old self).is_valid() { @is_valid() }
   claim if succeeds {
     is_change(@records, old @records, key, none, @stamp.version(), none)
   }
 
   if not @records.has(key) { return }
-  proof within_by_lookup(@records, @stamp.version())
   @stamp.event()
   _ = @records.swap_remove(key)
 }
@@ -142,21 +165,21 @@ pub fn Replica.delete_only(edit self, key: Str, versions: [Version]) fails Count
   }
 
   claim if fails { identical(self, old self) }
+  claim if (old self).is_valid() { @is_valid() }
   claim if succeeds {
     is_change(@records, old @records, key, versions, @stamp.version(), none)
   }
 
   if not versions.any(version => records.holds(@records, key, version)) { return }
-  proof within_by_lookup(@records, @stamp.version())
   @stamp.event()
   records.remove(edit @records, key, versions)
-  proof within_by_lookup(@records, @stamp.version())
 }
 
 // Returns a replica for a new device, which has the same values and part of this one's portion.
 pub fn Replica.fork<V: Owned + Copy>(edit self) -> Replica<V> fails TooSmallToFork {
   claim after_fork(old @stamp) == if succeeds { (@stamp, result.stamp) } else { none }
   claim if fails { identical(self, old self) }
+  claim if succeeds and (old self).is_valid() { @is_valid() and result.is_valid() }
   claim if succeeds {
     identical(@records, old @records) and identical(result.records, @records)
   }
@@ -166,6 +189,7 @@ pub fn Replica.fork<V: Owned + Copy>(edit self) -> Replica<V> fails TooSmallToFo
 
 pub fn Replica.snapshot<V: Owned + Copy>(self) -> Snapshot<V> {
   claim result.version == @stamp.version() and identical(result.records, @records)
+  claim result.is_valid() == @is_valid()
 
   Snapshot { version: @stamp.version(), records: @records }
 }
@@ -177,16 +201,14 @@ pub fn Snapshot.version(self) -> Version { @version }
 pub fn Replica.merge<V: Owned + Copy>(edit self, snapshot: Snapshot<V>) fails VersionAhead {
   claim after_observing(old @stamp, snapshot.version) == if succeeds { @stamp } else { none }
   claim if fails { identical(self, old self) }
+  claim if (old self).is_valid() and snapshot.is_valid() { @is_valid() }
   claim if succeeds {
     is_merge(@records, old @records, (old @stamp).version(), snapshot.records, snapshot.version)
   }
 
   earlier = @stamp.version()
-  proof within_by_lookup(@records, @stamp.version())
-  proof within_by_lookup(snapshot.records, snapshot.version)
   @stamp.observe(snapshot.version)
   records.merge(edit @records, earlier, snapshot.records, snapshot.version)
-  proof within_by_lookup(@records, @stamp.version())
 }
 
 // Takes over the other replica's portion, and merges its values. That retires the other replica,
@@ -194,19 +216,23 @@ pub fn Replica.merge<V: Owned + Copy>(edit self, snapshot: Snapshot<V>) fails Ve
 pub fn Replica.join<V: Owned + Copy>(edit self, other: Replica<V>) fails Overlap {
   claim after_joining(old @stamp, other.stamp) == if succeeds { @stamp } else { none }
   claim if fails { identical(self, old self) }
+  claim if (old self).is_valid() and other.is_valid() { @is_valid() }
   claim if succeeds {
     is_merge(@records, old @records, (old @stamp).version(), other.records, other.stamp.version())
   }
 
   earlier = @stamp.version()
-  proof within_by_lookup(@records, @stamp.version())
-  proof within_by_lookup(other.records, other.stamp.version())
   @stamp.join(other.stamp)
   records.merge(edit @records, earlier, other.records, other.version())
-  proof within_by_lookup(@records, @stamp.version())
 }
 
 // Claims are written in terms of these.
+
+// Every call that makes or changes a replica or a snapshot claims this. It mustn't be a claim on
+// the types, which each user's release would have to prove again for its own type of value.
+internal spec fn Replica.is_valid(self) -> Bool { records.is_valid(@records, @stamp.version()) }
+
+internal spec fn Snapshot.is_valid(self) -> Bool { records.is_valid(@records, @version) }
 
 internal spec fn Replica.clock(self) -> Stamp { @stamp }
 
