@@ -277,6 +277,7 @@ pub proof fn no_write_is_lost_unseen(fleet: Fleet, who: Size, which: Size) {
       }
   }
 
+  // The comparison in the claim means that the device has heard of the write.
   versions_tell_what_was_heard(fleet)
   spec heard = fleet.network.participants[who].heard
   if heard.has(which) {
@@ -342,14 +343,6 @@ proof fn readings_agree(
 
   claim a == b
 
-  prove every each in a {
-    value_at(theirs, key, each.version) == each.value and b.has(each)
-  }
-
-  prove every each in b {
-    value_at(ours, key, each.version) == each.value and a.has(each)
-  }
-
   same_members_sorted(a, b, (x, y) => x.version.printed() < y.version.printed())
 }
 
@@ -358,11 +351,6 @@ proof fn listings_agree(a: [Text], b: [Text]) {
   require every key: Text { a.has(key) == b.has(key) }
 
   claim a == b
-
-  prove every key in a { a.has(key) and b.has(key) }
-  prove every key in b { b.has(key) and a.has(key) }
-
-  same_members_sorted(a, b, (x, y) => x < y)
 }
 
 // Applies `holds_just` to the value of one write.
@@ -418,14 +406,6 @@ proof fn removals_follow_writes(version: Version, heard: Set<Int>, edits: [Edit]
       if heard_removal(heard, edits, key, written) { written.is_within(version) }
     }
   }
-
-  prove every each in edits {
-    every key: Text {
-      every written: Version {
-        if each.removed(key, written) { written.is_within(each.version) }
-      }
-    }
-  }
 }
 
 proof fn merging_holds_just(
@@ -456,21 +436,8 @@ proof fn merging_holds_just(
     }
   } by {
     prove (value_at(ours, key, version) == value) == is_live(we_heard, edits, key, version, value)
-    prove (value_at(theirs, key, version) == value)
-      == is_live(they_heard, edits, key, version, value)
     prove if value_at(theirs, key, version) is some(other) {
       is_live(they_heard, edits, key, version, other)
-    }
-
-    prove heard_removal(heard, edits, key, version)
-      == (heard_removal(we_heard, edits, key, version)
-        or heard_removal(they_heard, edits, key, version))
-    prove heard_write(we_heard, edits, key, version, value)
-      == (heard_write(heard, edits, key, version, value) and version.is_within(our_version))
-    prove heard_write(they_heard, edits, key, version, value)
-      == (heard_write(heard, edits, key, version, value) and version.is_within(their_version))
-    prove if heard_write(heard, edits, key, version, value) {
-      version.is_within(our_version) or version.is_within(their_version)
     }
   }
 }
