@@ -21,7 +21,7 @@ There are none.
 15. A replica's fork, change, merge or join is refused exactly when its stamp's fork, event, `observe` or join would be. A call that fails changes nothing, and no input makes one panic, on any target.
 16. Every key has a value, no two of a key's values have the same version, and each value's version is before or equal to the whole's. Reading refuses a replica or snapshot that breaks this, and any other reads back exactly.
 17. A replica never hands out its stamp, and a removed value or key leaves no marker.
-18. Reading or changing one key doesn't walk or copy the others. A merge's time grows in proportion to the number of values, even if they're all under one key.
+18. Reading or changing one key doesn't walk or copy the others. For trees of a given size, a merge's time grows in proportion to the number of values, even if they're all under one key.
 
 ## Other rules
 - The stamp that's forked keeps the left part of its portion, and the new one gets the right.
