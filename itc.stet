@@ -91,6 +91,7 @@ pub type ParseError = scan.ParseError
 // One device's copy of a set of records. It has a stamp of its own, and does the syncing.
 pub type Replica<V: Owned> = replica.Replica<V>
 pub type Snapshot<V: Owned> = replica.Snapshot<V>
+pub type Update<V: Owned> = replica.Update<V>
 pub type Versioned<V: Owned> = records.Versioned<V>
 
 // Returns the first stamp, which owns the whole line and has heard of nothing. All the stamps that

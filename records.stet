@@ -4,7 +4,13 @@ must only panic explicitly
 
 import ./itc { Version }
 
-pub type Records<V: Owned> = Map<Text, Map<Version, Held<V>>>
+type Entries<T: Owned> = Map<Text, Map<Version, T>>
+
+pub type Records<V: Owned> = Entries<Held<V>>
+
+// Records with none in place of each value that's left out. Its key and version have to stay, or a
+// merge would take it for one that was removed.
+pub type Abridged<V: Owned> = Entries<Held<V>?>
 
 // JSON can hold some types, such as a `T??`, as a record's field but not as a map's value.
 pub data Held<V: Owned> { value: V }
@@ -17,20 +23,24 @@ pub spec fn value_at<V: Owned>(records: Records<V>, key: Str, version: Version) 
   if records.get(key) is some(held) and held.get(version) is some(each) { each.value } else { none }
 }
 
-pub spec fn has_no_empty_key<V: Owned>(records: Records<V>) -> Bool {
+pub spec fn has_entry<T: Owned>(records: Entries<T>, key: Str, version: Version) -> Bool {
+  records.get(key) is some(held) and held.has(version)
+}
+
+pub spec fn has_no_empty_key<T: Owned>(records: Entries<T>) -> Bool {
   every _, held in records { held.size > 0 }
 }
 
 // Whether each key has a value, and each value's version is before or equal to the whole's.
-pub spec fn is_valid<V: Owned>(records: Records<V>, whole: Version) -> Bool {
+pub spec fn is_valid<T: Owned>(records: Entries<T>, whole: Version) -> Bool {
   has_no_empty_key(records) and every key: Text {
     every version: Version {
-      value_at(records, key, version) is none or version.is_within(whole)
+      not has_entry(records, key, version) or version.is_within(whole)
     }
   }
 }
 
-pub fn can_be_held<V: Owned>(records: Records<V>, whole: Version) -> Bool {
+pub fn can_be_held<T: Owned>(records: Entries<T>, whole: Version) -> Bool {
   claim result == is_valid(records, whole)
 
   records.all(
@@ -113,6 +123,22 @@ pub fn remove<V: Owned>(edit records: Records<V>, key: Str, versions: [Version])
   }
 
   if held.is_empty() { _ = records.swap_remove(key) }
+}
+
+// Leaves out each value whose version is before or equal to `since`.
+pub fn abridged<V: Owned + Copy>(records: Records<V>, since: Version) -> Abridged<V> {
+  var out: Abridged<V> = Map()
+  out.reserve(records.size)
+  for key, held in records {
+    var entries = Map<Version, Held<V>?>()
+    for version, each in held {
+      entries[version] = if version.is_within(since) { none } else { each }
+    }
+
+    out[key] = entries
+  }
+
+  out
 }
 
 // Each side has heard of just the writes that are within its version. So if it lacks a value that

@@ -5,7 +5,7 @@ must only panic explicitly
 import bytes { Bytes }
 import json { Json }
 import ./itc { CountExhausted, Overlap, Stamp, TooSmallToFork, Version, VersionAhead }
-import ./records { Records, Versioned, is_merge, value_at }
+import ./records { Abridged, Records, Versioned, is_merge, value_at }
 
 // A copy of a replica has the same stamp, so only one of the copies may go on being used.
 pub type Replica<V: Owned> { stamp: Stamp, records: Records<V> }
@@ -18,15 +18,23 @@ pub type Snapshot<V: Owned> { version: Version, records: Records<V> }
 
 pub Snapshot is Equal
 
-// Formats write these in place of a replica and a snapshot, so that what's read can be checked.
-// Their fields are private, since anyone can call `stand_in`.
+// Like a snapshot, but it only names the values that its receiver is expected to have heard of.
+pub type Update<V: Owned> { version: Version, records: Abridged<V> }
+
+pub Update is Equal
+
+// Formats write these in place of the types above, so that what's read can be checked. Their fields
+// are private, since anyone can call `stand_in`.
 internal type SavedReplica<V: Owned> { stamp: Stamp, records: Records<V> }
 internal type SavedSnapshot<V: Owned> { version: Version, records: Records<V> }
+internal type SavedUpdate<V: Owned> { version: Version, records: Abridged<V> }
 
 pub SavedReplica<V: Owned + Json> is Json { carries = V.unlined }
 pub SavedReplica<V: Owned + Bytes<For>> is Bytes { carries = V.unlined }
 pub SavedSnapshot<V: Owned + Json> is Json { carries = V.unlined }
 pub SavedSnapshot<V: Owned + Bytes<For>> is Bytes { carries = V.unlined }
+pub SavedUpdate<V: Owned + Json> is Json { carries = V.unlined }
+pub SavedUpdate<V: Owned + Bytes<For>> is Bytes { carries = V.unlined }
 
 const invalid_records = "must have a value under each key, and have heard of each value's version"
 
@@ -53,6 +61,17 @@ pub Snapshot<V: Owned + Copy> is StandIn {
 
     if not records.can_be_held(saved.records, saved.version) { return none }
     Snapshot { version: saved.version, records: saved.records }
+  }
+}
+
+pub Update<V: Owned + Copy> is StandIn {
+  rejection = invalid_records
+
+  fn stand_in(self) -> SavedUpdate<V> { SavedUpdate { version: @version, records: @records } }
+
+  fn from_stand_in(take saved: SavedUpdate<V>) -> Update<V>? {
+    if not records.can_be_held(saved.records, saved.version) { return none }
+    Update { version: saved.version, records: saved.records }
   }
 }
 
@@ -210,6 +229,14 @@ pub fn Replica.merge<V: Owned + Copy>(edit self, snapshot: Snapshot<V>) fails Ve
   @stamp.observe(snapshot.version)
   records.merge(edit @records, earlier, snapshot.records, snapshot.version)
 }
+
+// Like `snapshot`, but leaves out each value whose version is before or equal to the given one.
+pub fn Replica.update_since<V: Owned + Copy>(self, version: Version) -> Update<V> {
+  Update { version: @stamp.version(), records: records.abridged(@records, version) }
+}
+
+// Returns what the update's maker had heard of.
+pub fn Update.version(self) -> Version { @version }
 
 // Takes over the other replica's portion, and merges its values. That retires the other replica,
 // which mustn't be used again.

@@ -1,12 +1,13 @@
-// Replicas and snapshots as fields of what a user saves or sends.
+// Replicas, snapshots and updates as fields of what a user saves or sends.
 
 import bytes { Bytes }
-import itc { Replica, Snapshot }
+import itc { Replica, Snapshot, Update, Version }
 import json { Json }
 import ./syncing { exchange, laptop_and_phone, shown }
 
 data Saved is Json, Bytes { replica: Replica<Text> }
 data Sent is Json, Bytes { snapshot: Snapshot<Text> }
+data SentUpdate is Json, Bytes { update: Update<Text> }
 
 // The laptop holds "b" at (2,1) and "c" at (1,2), and the phone hasn't heard of "b".
 fn in_conflict() -> (Replica<Text>, Replica<Text>) {
@@ -47,22 +48,42 @@ test "only a replica's JSON has the stamp, and neither can be read as the other"
   expect json.try_decode<Snapshot<Text>>(json.encode(laptop)) is none
 }
 
-// These have the same fields as a replica and a snapshot, and can hold anything.
+// It carries "b" at (2,1), and leaves out "c" at (1,2).
+fn partial_update() -> Update<Text> { in_conflict().0.update_since(Version.parse("(1,2)")) }
+
+// As a snapshot, it would remove the values that it leaves out.
+test "an update names the values that it leaves out, and then can't be read as a snapshot" {
+  text = json.encode(partial_update())
+  expect text == `{"version":"2","records":{"title":{"(2,1)":{"value":"b"},"(1,2)":null}}}`
+  expect json.try_decode<Snapshot<Text>>(text) is none
+  expect bytes.try_decode<Snapshot<Text>>(bytes.encode(partial_update())) is none
+}
+
+// These have the same fields as a replica, a snapshot and an update, and can hold anything.
 data Value { value: Text }
 data RawReplica is Json, Bytes { stamp: Text, records: Map<Text, Map<Text, Value>> }
 data RawSnapshot is Json, Bytes { version: Text, records: Map<Text, Map<Text, Value>> }
+data RawUpdate is Json, Bytes { version: Text, records: Map<Text, Map<Text, Value?>> }
 
-// Whether a replica or a snapshot at version 2 is accepted, with values of these versions.
+// Whether each of the three at version 2 is accepted, with values of these versions.
 fn is_accepted(versions: [Str]) -> Bool {
   held = Map.of(versions, version => (Text(version), Value { value: "b" }))
   replica = RawReplica { stamp: "(1,0):2", records: Map.of_pairs([("title", held)]) }
   snapshot = RawSnapshot { version: "2", records: replica.records }
-  answers = [
+  var answers: List<Bool> = [
     json.try_decode<Replica<Text>>(json.encode(replica)) is not none,
     json.try_decode<Snapshot<Text>>(json.encode(snapshot)) is not none,
     bytes.try_decode<Replica<Text>>(bytes.encode(replica)) is not none,
     bytes.try_decode<Snapshot<Text>>(bytes.encode(snapshot)) is not none,
   ]
+
+  values: List<Value?> = [Value { value: "b" }, none]
+  for value in values {
+    entries = Map.of(versions, version => (Text(version), value))
+    update = RawUpdate { version: "2", records: Map.of_pairs([("title", entries)]) }
+    answers.push(json.try_decode<Update<Text>>(json.encode(update)) is not none)
+    answers.push(bytes.try_decode<Update<Text>>(bytes.encode(update)) is not none)
+  }
 
   expect answers.all(answer => answer == answers[0])
   answers[0]
@@ -86,11 +107,18 @@ test "a snapshot is refused if a value's version is changed to a later one, or t
   expect json.try_decode<Sent>(text.replace("(2,1)", each("(3,1)", "(1,2)"))) is none
 }
 
+test "an update is refused if it both carries a value and leaves it out" {
+  text = json.encode(partial_update())
+  expect json.try_decode<Update<Text>>(text.replace(each("(2,1)", "(1,2)"), "1")) is not none
+  expect json.try_decode<Update<Text>>(text.replace("(2,1)", "1").replace("(1,2)", "1")) is none
+}
+
 // If missing records were taken for none, merging the snapshot would remove every value.
-test "a snapshot is refused if its records are missing, or have a key twice" {
+test "a snapshot or an update is refused if its records are missing, or have a key twice" {
   one = `"title":{"1":{"value":"a"}}`
   rest = each("", `,"records":null`, `,"records":{` + one + "," + one + "}")
   expect json.try_decode<Snapshot<Text>>(`{"version":"2"` + rest + "}") is none
+  expect json.try_decode<Update<Text>>(`{"version":"2"` + rest + "}") is none
 }
 
 test "a snapshot that's cut short anywhere is refused" {
@@ -100,6 +128,14 @@ test "a snapshot that's cut short anywhere is refused" {
 
   packed = bytes.encode(Sent { snapshot: laptop.snapshot() })
   for size in 0..packed.size { expect bytes.try_decode<Sent>(packed[..size]) is none }
+}
+
+test "an update that's cut short anywhere is refused" {
+  text = json.encode(SentUpdate { update: partial_update() })
+  for size in 0..text.size { expect json.try_decode<SentUpdate>(text[..size]) is none }
+
+  packed = bytes.encode(SentUpdate { update: partial_update() })
+  for size in 0..packed.size { expect bytes.try_decode<SentUpdate>(packed[..size]) is none }
 }
 
 test "whatever a snapshot with one damaged byte does to a replica, it can still be saved" {
@@ -126,10 +162,12 @@ data Assorted is Json, Bytes {
   optionals: Replica<Int??>,
   blobs: Snapshot<List<u8>>,
   maps: Snapshot<Map<Int, Point>>,
+  new_shapes: Update<Shape>,
+  new_optionals: Update<Int??>,
 }
 
-data AssortedJson is Json { replica: Replica<OnlyJson> }
-data AssortedBytes is Bytes { replica: Replica<Duration> }
+data AssortedJson is Json { replica: Replica<OnlyJson>, update: Update<OnlyJson> }
+data AssortedBytes is Bytes { replica: Replica<Duration>, update: Update<Duration> }
 
 fn holding<V: Owned>(key: Str, take values: List<V>) -> Replica<V> {
   var replica = Replica<V>.seed()
@@ -149,14 +187,18 @@ test "any key reads back, and any type of value that a field could hold" (
     optionals: holding(key, optionals),
     blobs: holding(key, blobs).snapshot(),
     maps: holding(key, [map]).snapshot(),
+    new_shapes: holding(key, shapes).update_since(Version.parse("1")),
+    new_optionals: holding(key, optionals).update_since(Version.parse("1")),
   }
 
   expect read_back(record, true) == record and read_back(record, false) == record
 }
 
 test "values that have just one format can be saved in that one" {
-  loose = AssortedJson { replica: holding("a", [json.decode<OnlyJson>(`{"new":1}`)]) }
+  unknown = holding("a", [json.decode<OnlyJson>(`{"new":1}`)])
+  loose = AssortedJson { replica: unknown, update: unknown.update_since(Version.parse("0")) }
   expect json.try_decode<AssortedJson>(json.encode(loose)) == loose
-  timed = AssortedBytes { replica: holding("a", [5s]) }
+  durations = holding("a", [5s])
+  timed = AssortedBytes { replica: durations, update: durations.update_since(Version.parse("0")) }
   expect bytes.try_decode<AssortedBytes>(bytes.encode(timed)) == timed
 }
