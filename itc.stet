@@ -86,6 +86,7 @@ VersionAhead is Shown {
 }
 
 pub type CountExhausted = event.CountExhausted
+pub type MissingValues = replica.MissingValues
 pub type ParseError = scan.ParseError
 
 // One device's copy of a set of records. It has a stamp of its own, and does the syncing.

@@ -93,8 +93,8 @@ pub fn add<V: Owned>(edit records: Records<V>, key: Str, version: Version, take 
   records.get_or_insert(key, Map())[version] = Held { value }
 }
 
-pub fn holds<V: Owned>(records: Records<V>, key: Str, version: Version) -> Bool {
-  claim result == (value_at(records, key, version) is not none)
+pub fn holds<T: Owned>(records: Entries<T>, key: Str, version: Version) -> Bool {
+  claim result == has_entry(records, key, version)
 
   records.get(key) is some(held) and held.has(version)
 }
@@ -172,13 +172,41 @@ pub fn merge<V: Owned + Copy>(
   }
 }
 
-fn drop_removed<V: Owned>(edit ours: Records<V>, theirs: Records<V>, their_version: Version) {
+// Whether a value is left out that someone at this version hasn't heard of.
+pub fn leaves_out_news<V: Owned>(records: Abridged<V>, heard: Version) -> Bool {
+  records.any(
+    (_, held) => held.any((version, entry) => entry is none and not version.is_within(heard))
+  )
+}
+
+// `merge` only reads the values that are news, so this does the same if none of those is left out.
+pub fn merge_abridged<V: Owned + Copy>(
+  edit ours: Records<V>,
+  our_version: Version,
+  theirs: Abridged<V>,
+  their_version: Version,
+) {
+  drop_removed(edit ours, theirs, their_version)
+  for key, held in theirs {
+    for version, entry in held {
+      if entry is some(each) and not version.is_within(our_version) {
+        add(edit ours, key, version, each.value)
+      }
+    }
+  }
+}
+
+fn drop_removed<V: Owned, T: Owned>(
+  edit ours: Records<V>,
+  theirs: Entries<T>,
+  their_version: Version,
+) {
   claim has_no_empty_key(ours)
   claim every k: Text {
     every v: Version {
       identical(
         value_at(ours, k, v),
-        if v.is_within(their_version) and value_at(theirs, k, v) is none {
+        if v.is_within(their_version) and not has_entry(theirs, k, v) {
           none
         } else {
           value_at(old ours, k, v)
@@ -193,7 +221,7 @@ fn drop_removed<V: Owned>(edit ours: Records<V>, theirs: Records<V>, their_versi
       every v: Version {
         identical(
           value_at(ours, k, v),
-          if not _rest.has(k) and v.is_within(their_version) and value_at(theirs, k, v) is none {
+          if not _rest.has(k) and v.is_within(their_version) and not has_entry(theirs, k, v) {
             none
           } else {
             value_at(old ours, k, v)

@@ -23,6 +23,15 @@ pub type Update<V: Owned> { version: Version, records: Abridged<V> }
 
 pub Update is Equal
 
+// An update leaves out a value that a replica hasn't heard of, as when an earlier update was lost.
+pub data MissingValues {}
+
+MissingValues is Shown {
+  fn text(self) -> Text {
+    "the update leaves out values that the replica hasn't heard of, so ask for one since its version"
+  }
+}
+
 // Formats write these in place of the types above, so that what's read can be checked. Their fields
 // are private, since anyone can call `stand_in`.
 internal type SavedReplica<V: Owned> { stamp: Stamp, records: Records<V> }
@@ -237,6 +246,22 @@ pub fn Replica.update_since<V: Owned + Copy>(self, version: Version) -> Update<V
 
 // Returns what the update's maker had heard of.
 pub fn Update.version(self) -> Version { @version }
+
+// Does what merging the whole snapshot would have, unless that would have brought a value that the
+// update leaves out. An update since this replica's own version never leaves one out.
+pub fn Replica.merge_update<V: Owned + Copy>(edit self, update: Update<V>)
+    fails VersionAhead | MissingValues {
+  // An old copy has to be told that first, since no other update would help it.
+  var stamp = copy @stamp
+  stamp.observe(update.version)
+
+  // Having heard of a value that it lacks, this replica would tell others that it was removed.
+  earlier = @stamp.version()
+  if records.leaves_out_news(update.records, earlier) { fail MissingValues {} }
+
+  @stamp = stamp
+  records.merge_abridged(edit @records, earlier, update.records, update.version)
+}
 
 // Takes over the other replica's portion, and merges its values. That retires the other replica,
 // which mustn't be used again.

@@ -38,6 +38,22 @@ test "a replica and its snapshot read back, and then merge as the originals do" 
   expect (loaded, twin) == (laptop, phone) and shown(twin) == "(2,3): title=e@(1,3) title=b@(2,1)"
 }
 
+test "an update reads back and merges as the original does, unless a version is made later" {
+  var (laptop, phone) = laptop_and_phone()
+  laptop.write("body", "bread")
+  sent = SentUpdate { update: laptop.update_since(Version.parse("1")) }
+  received = read_back(sent, each(true, false))
+  expect received == sent
+
+  var twin = copy phone
+  phone.merge_update(sent.update)
+  twin.merge_update(received.update)
+  expect twin == phone and shown(twin) == "(2,1): body=bread@(2,1) title=a@1"
+
+  changed = json.encode(sent).replace(`"(2,1)":{"value":"bread"}`, `"(3,1)":{"value":"bread"}`)
+  expect json.try_decode<SentUpdate>(changed) is none
+}
+
 const records_json = `"records":{"title":{"(2,1)":{"value":"b"},"(1,2)":{"value":"c"}}}`
 
 test "only a replica's JSON has the stamp, and neither can be read as the other" {
@@ -147,6 +163,21 @@ test "whatever a snapshot with one damaged byte does to a replica, it can still 
       damaged[at] = u8(byte)
       snapshot = bytes.try_decode<Snapshot<Text>>(damaged) else continue
       receiver.merge(snapshot) catch _ { expect receiver == phone }
+      expect read_back(receiver, true) == receiver and read_back(receiver, false) == receiver
+    }
+  }
+}
+
+test "the same goes for an update with one damaged byte" {
+  var (laptop, phone) = laptop_and_phone()
+  laptop.write_over("title", "b", [])
+  packed = bytes.encode(laptop.update_since(phone.version()))
+  for at in 0..packed.size {
+    for byte in 0..=255 {
+      var damaged = copy packed, receiver = copy phone
+      damaged[at] = u8(byte)
+      update = bytes.try_decode<Update<Text>>(damaged) else continue
+      receiver.merge_update(update) catch _ { expect receiver == phone }
       expect read_back(receiver, true) == receiver and read_back(receiver, false) == receiver
     }
   }

@@ -1,7 +1,8 @@
 // Replicas that sync by updates, as a user of the package sees them.
 
-import itc { Replica, Update, Version }
+import itc { MissingValues, Replica, Update, Version, VersionAhead }
 import json
+import ./syncing { shown }
 
 // The laptop writes "apple" under "title", at version 1, and then forks the phone.
 fn laptop_and_phone() -> (Replica<Text>, Replica<Text>) {
@@ -39,4 +40,103 @@ test carried_since {
   "((9,1),(2,3))" => "bread"
   "2"             => ""
   "7"             => ""
+}
+
+test "an update brings a new value and spares an old one, and a second merge changes nothing" {
+  var (laptop, phone) = laptop_and_phone()
+  expect "{laptop.write("body", "bread")}" == "(2,1)"
+  update = laptop.update_since(Version.parse("1"))
+  expect "{update.version()}" == "(2,1)" and carried(update) == "bread"
+
+  phone.merge_update(update)
+  expect shown(phone) == "(2,1): body=bread@(2,1) title=apple@1"
+  earlier = phone
+  phone.merge_update(update)
+  expect phone == earlier
+}
+
+test "concurrent writes cross in updates, and stay side by side" {
+  var (laptop, phone) = laptop_and_phone()
+  expect "{laptop.write("title", "bread")}" == "(2,1)"
+  expect "{phone.write("title", "cheese")}" == "(1,2)"
+  to_phone = laptop.update_since(phone.version())
+  to_laptop = phone.update_since(laptop.version())
+  phone.merge_update(to_phone)
+  laptop.merge_update(to_laptop)
+  for device in [laptop, phone] {
+    expect shown(device) == "2: title=cheese@(1,2) title=bread@(2,1)"
+  }
+}
+
+test "an update with no news changes nothing, even one since a version that nobody has" {
+  var (laptop, phone) = laptop_and_phone()
+  (since, values) = each(("1", ""), ("7", ""), ("0", "apple"))
+  update = laptop.update_since(Version.parse(since))
+  expect carried(update) == values
+
+  earlier = phone
+  phone.merge_update(update)
+  expect phone == earlier
+}
+
+test "a deletion spreads by an update that carries nothing, and an older one doesn't undo it" {
+  var (laptop, phone) = laptop_and_phone()
+  early = laptop.update_since(Version.parse(each("0", "1")))
+  laptop.write_over("title", "bread", [])
+  phone.merge(laptop.snapshot())
+  laptop.delete_only("title", [Version.parse("1")])
+
+  update = laptop.update_since(phone.version())
+  expect carried(update) == ""
+  phone.merge_update(update)
+  phone.merge_update(early)
+  expect shown(phone) == "(3,1): title=bread@(2,1)"
+}
+
+test "an old copy refuses an update as it would the snapshot, whatever is left out" {
+  var (laptop, phone) = laptop_and_phone()
+  var restored = copy laptop
+  laptop.write("title", "bread")
+  laptop.write("title", "cheese")
+  phone.merge(laptop.snapshot())
+
+  expect "{restored.write("note", "zest")}" == "(2,1)"
+  update = phone.update_since(Version.parse(each("(2,1)", "(3,1)")))
+  expect restored.merge_update(update) fails VersionAhead {}
+  expect shown(restored) == "(2,1): note=zest@(2,1) title=apple@1"
+}
+
+test "after a lost update the next is refused, until the lost one or a fuller one has come" {
+  var (laptop, phone) = laptop_and_phone()
+  laptop.write("body", "bread")
+  lost = laptop.update_since(phone.version())
+  laptop.write("title", "cheese")
+  next = laptop.update_since(lost.version())
+
+  earlier = phone
+  expect phone.merge_update(next) fails MissingValues {}
+  expect phone == earlier
+
+  phone.merge_update(each(lost, laptop.update_since(phone.version())))
+  phone.merge_update(next)
+  expect shown(phone) == "(3,1): body=bread@(2,1) title=cheese@(3,1)"
+}
+
+test "a lost update does no harm if its values have since been replaced" {
+  var (laptop, phone) = laptop_and_phone()
+  laptop.write("body", "bread")
+  laptop.delete("title")
+  lost = laptop.update_since(phone.version())
+  laptop.write("body", "cheese")
+  phone.merge_update(laptop.update_since(lost.version()))
+  expect shown(phone) == "(4,1): body=cheese@(4,1)"
+}
+
+test "an update for one device is refused by another that has heard less" {
+  var (laptop, phone) = laptop_and_phone()
+  var tablet = phone.fork()
+  phone.write("body", "bread")
+  laptop.merge(phone.snapshot())
+  expect tablet.merge_update(laptop.update_since(phone.version())) fails MissingValues {}
+  expect shown(tablet) == "1: title=apple@1"
 }
