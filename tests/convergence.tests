@@ -1,7 +1,8 @@
 // Compares replicas with a slow model, which keeps every change for good and never compares
 // versions. A device holds a value if it has heard of its write, and of no change that removed it.
 
-import itc { Replica, Snapshot, Version }
+import itc { MissingValues, Replica, Snapshot, Update, Version }
+import json
 import random
 
 type Key = title | body | note
@@ -10,12 +11,13 @@ type Key = title | body | note
 type Change { key: Key, is_write: Bool, removed: List<Int>, version: Version }
 
 type Device { replica: Replica<Int>, heard: Set<Int> }
-type Message { snapshot: Snapshot<Int>, heard: Set<Int> }
+type Message { sender: Replica<Int>, heard: Set<Int> }
 
-// Every snapshot that any device ever had stays in `past`, so they can arrive late or twice.
+// Every state that any device was ever in stays in `past`, so its snapshot and its updates can
+// arrive late or twice.
 type World { devices: List<Device>, past: List<Message> = [], log: List<Change> = [] }
 
-// A step's numbers pick devices, past snapshots, or the changes whose versions it names.
+// A step's numbers pick devices, past states, or the changes whose versions it names.
 type Step =
   | write(u16, Key)
   | write_over(u16, Key, List<u16>)
@@ -25,6 +27,8 @@ type Step =
   | join(u16, u16)
   | sync(u16, u16)
   | receive(u16, u16)
+  | sync_by_update(u16, u16)
+  | receive_update(u16, u16, u16)
 
 fn World.held(self, heard: Set<Int>, key: Key) -> List<Int> {
   removed = Set.of(heard.keys().flat_map(id => @log[id].removed))
@@ -66,12 +70,40 @@ fn World.change(edit self, who: u16, key: Key, is_write: Bool, numbers: List<u16
   at
 }
 
-fn Device.message(self) -> Message { Message { snapshot: @replica.snapshot(), heard: @heard } }
+fn Device.message(self) -> Message { Message { sender: @replica, heard: @heard } }
 
 fn World.deliver(edit self, who: u16, message: Message) -> Int {
   at = @pick(who)
-  @devices[at].replica.merge(message.snapshot)
+  @devices[at].replica.merge(message.sender.snapshot())
   @devices[at].heard.add_all(message.heard)
+  at
+}
+
+// An update as it's written, where each value is its write's position in the log.
+data Carried { value: Int }
+data Written is json.Json { version: Text, records: Map<Text, Map<Text, Carried?>> }
+
+// The update leaves out what `since` had heard of, whether or not its receiver has.
+fn World.deliver_update(edit self, who: u16, message: Message, since: Message) -> Int {
+  values = Key.all.flat_map(key => @held(message.heard, key))
+  text = json.encode(message.sender.update_since(since.sender.version()))
+  entries = json.decode<Written>(text).records.values().flat_map(held => held.values())
+  expect entries.filter_map(entry => entry?.value).sorted()
+    == values.filter(id => not since.heard.has(id)).sorted()
+
+  at = @pick(who)
+  edit device = @devices[at]
+  var expected = copy device.replica
+  update = json.decode<Update<Int>>(text)
+  if values.any(id => since.heard.has(id) and not device.heard.has(id)) {
+    expect device.replica.merge_update(update) fails MissingValues {}
+  } else {
+    device.replica.merge_update(update)
+    device.heard.add_all(message.heard)
+    expected.merge(message.sender.snapshot())
+  }
+
+  expect device.replica == expected
   at
 }
 
@@ -100,6 +132,12 @@ fn World.apply(edit self, step: Step) -> Int {
     :receive(who, which) => {
       if @past.is_empty() { return 0 }
       @deliver(who, @past[Int(which) % @past.size])
+    }
+    :sync_by_update(who, whom) =>
+      @deliver_update(who, @devices[@pick(whom)].message(), @devices[@pick(who)].message())
+    :receive_update(who, which, since) => {
+      if @past.is_empty() { return 0 }
+      @deliver_update(who, @past[Int(which) % @past.size], @past[Int(since) % @past.size])
     }
   }
 }
@@ -155,12 +193,12 @@ test "a replica holds the writes that it has heard of, less those that it knows 
 // Generated lists of steps are short, so these runs are here to build up conflicts.
 test "the same holds in long runs, as devices come and go" {
   var rng = random.new(u64(each(1..=8))), steps = List<Step>()
-  for _ in 0..300 {
+  for _ in 0..400 {
     who = u16(rng.below(1000))
     whom = u16(rng.below(1000))
     key = Key.all[rng.below(3)]
     numbers = List.filled_by(rng.below(3), _ => u16(rng.below(if who % 2 == 0 { 4 } else { 1000 })))
-    steps.push(match rng.below(16) {
+    steps.push(match rng.below(21) {
       0..=1 => :write(who, key)
       2..=4 => :write_over(who, key, numbers)
       5 => :delete(who, key)
@@ -168,7 +206,9 @@ test "the same holds in long runs, as devices come and go" {
       8..=9 => :fork(who)
       10 => :join(who, whom)
       11..=13 => :sync(who, whom)
-      else => :receive(who, whom)
+      14..=15 => :receive(who, whom)
+      16..=17 => :sync_by_update(who, whom)
+      else => :receive_update(who, whom, u16(rng.below(1000)))
     })
   }
 
