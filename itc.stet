@@ -29,6 +29,7 @@ pub module
 must only panic explicitly
 
 import scan
+import ./ceiling { Ceiling }
 import ./event
 import ./history { History }
 import ./line { Point, max_levels }
@@ -259,6 +260,11 @@ internal fn Version.is_within(self, other: Version) -> Bool {
 
   history.is_within(@history, other.history)
 }
+
+// These two answer as `is_within` does, for many versions that are compared with the same one.
+internal fn Version.as_ceiling(self) -> Ceiling { Ceiling.new(@history) }
+
+internal fn Version.is_under(self, limit: Ceiling) -> Bool { limit.covers(@history) }
 
 table order(is_within_other: Bool, includes_other: Bool) -> Order {
   true  | true  => :equal

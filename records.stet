@@ -127,12 +127,13 @@ pub fn remove<V: Owned>(edit records: Records<V>, key: Str, versions: [Version])
 
 // Leaves out each value whose version is before or equal to `since`.
 pub fn abridged<V: Owned + Copy>(records: Records<V>, since: Version) -> Abridged<V> {
+  ceiling = since.as_ceiling()
   var out: Abridged<V> = Map()
   out.reserve(records.size)
   for key, held in records {
     var entries = Map<Version, Held<V>?>()
     for version, each in held {
-      entries[version] = if version.is_within(since) { none } else { each }
+      entries[version] = if version.is_under(ceiling) { none } else { each }
     }
 
     out[key] = entries
