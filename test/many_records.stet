@@ -2,7 +2,7 @@
 // take minutes if a change walked the other keys, or a merge compared every two values.
 
 import bytes { Bytes }
-import itc { Replica, Snapshot }
+import itc { Replica, Snapshot, Update, Version }
 import json { Json }
 
 data Wrong { what: Text }
@@ -16,6 +16,11 @@ data Sent is Json, Bytes { snapshot: Snapshot<Text> }
 
 fn sent_as_json(replica: Replica<Text>) -> Snapshot<Text> {
   json.decode<Sent>(json.encode(Sent { snapshot: replica.snapshot() })).snapshot
+}
+
+fn update_as_bytes(replica: Replica<Text>, since: Version) -> Update<Text> {
+  packed = bytes.encode(replica.update_since(since))
+  bytes.try_decode<Update<Text>>(packed) else fail Wrong { what: "an update reads back" }
 }
 
 fn written_and_deleted() {
@@ -37,6 +42,18 @@ fn gathered_from_ten() -> Replica<Text> {
 
   check(first.keys().size == 100_000 and first.conflicts() == [], "ten replicas' keys are merged")
   first
+}
+
+// Walking the deep version once for each value would take 10 billion steps.
+fn synced_by_updates(take laptop: Replica<Text>) {
+  var phone = laptop.fork()
+  deep = Version.parse("(1000000,".repeat(50_000) + "999999" + ")".repeat(50_000))
+  for round, since in [Version.parse("0"), phone.version(), deep] {
+    laptop.delete("first {round}")
+    if since != deep { laptop.write("news {round}", "value") }
+    phone.merge_update(update_as_bytes(laptop, since))
+    check(phone.snapshot() == laptop.snapshot(), "many keys sync by an update")
+  }
 }
 
 fn each_key_changed(take replica: Replica<Text>) {
@@ -67,6 +84,11 @@ fn all_under_one_key() {
   values = laptop.get("title")
   check(values.size == 100_000 and values == phone.get("title"), "many values read alike")
 
+  phone.delete_only("title", values[50_000..].map(each => each.version))
+  var tablet = laptop.fork()
+  tablet.merge_update(update_as_bytes(phone, tablet.version()))
+  check(tablet.get("title") == values[..50_000], "an update spares many values of one key")
+
   phone.delete_only("title", values[1..].map(each => each.version))
   laptop.join(phone)
   check(laptop.get("title") == values[..1], "many named values are removed")
@@ -81,6 +103,11 @@ fn main() {
   // The limit is for native code, so js.sh and wasm.sh pass an argument to lift it.
   is_timed = Env.args().is_empty()
   check(not is_timed or elapsed < 10s, "the writes and merges take under 10s, not {elapsed}")
+
+  updates_start = Clock.monotonic()
+  synced_by_updates(gathered)
+  updating = Clock.monotonic() - updates_start
+  check(not is_timed or updating < 5s, "the updates take under 5s, not {updating}")
 
   each_key_changed(gathered)
   all_under_one_key()

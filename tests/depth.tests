@@ -2,7 +2,7 @@
 // small.
 
 import bytes { Bytes }
-import itc { ParseError, Replica, Snapshot, Stamp, Version }
+import itc { ParseError, Replica, Snapshot, Stamp, Update, Version }
 import json { Json }
 
 data Saved is Json, Bytes { stamp: Stamp, version: Version }
@@ -99,7 +99,23 @@ test "the deepest replicas change, sync and read back" {
   expect second.get("key").map(each => each.value) == [1]
 }
 
+test "the deepest replicas sync by updates" {
+  stamp = "(".repeat(49_999) + "1" + ",0)".repeat(49_999) + ":0"
+  var first = json.decode<Replica<Int>>(`{"stamp":"` + stamp + `","records":{}}`)
+  var second = first.fork()
+  early = first.write("key", 1)
+  lost = first.update_since(second.version())
+  first.write_over("key", 2, [])
+  next = json.decode<Update<Int>>(json.encode(first.update_since(early)))
+  expect bytes.try_decode<Update<Int>>(bytes.encode(next)) == next
+
+  expect second.merge_update(next) fails _
+  for update in [lost, next] { second.merge_update(update) }
+  expect second.snapshot() == first.snapshot()
+}
+
 test "a flood of parentheses is refused as a value's version too" {
   records = `{"key":{"` + "(".repeat(1_000_000) + `":{"value":1}}}`
   expect json.decode<Snapshot<Int>>(`{"version":"1","records":` + records + "}") fails _
+  expect json.decode<Update<Int>>(`{"version":"1","records":` + records + "}") fails _
 }

@@ -1,5 +1,6 @@
 // Replicas that sync by updates, as a user of the package sees them.
 
+import bytes
 import itc { MissingValues, Replica, Update, Version, VersionAhead }
 import json
 import ./syncing { shown }
@@ -139,4 +140,18 @@ test "an update for one device is refused by another that has heard less" {
   laptop.merge(phone.snapshot())
   expect tablet.merge_update(laptop.update_since(phone.version())) fails MissingValues {}
   expect shown(tablet) == "1: title=apple@1"
+}
+
+test "one new note among a thousand takes under a tenth of a snapshot" {
+  letters = "a".repeat(1000)
+  var laptop = Replica<Text>.seed()
+  for n in 0..1000 { laptop.write("note{n}", letters) }
+  var phone = laptop.fork()
+  laptop.write("note1000", letters)
+
+  update = laptop.update_since(Version.parse("1000"))
+  expect 10 * json.encode(update).size < json.encode(laptop.snapshot()).size
+  expect 10 * bytes.encode(update).size < bytes.encode(laptop.snapshot()).size
+  phone.merge_update(update)
+  expect phone.keys().size == 1001 and phone.snapshot() == laptop.snapshot()
 }
