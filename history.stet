@@ -103,7 +103,7 @@ pub inline fn merged(history: History, other: History) -> History {
 
 // These say what each loop will make of the subtrees that it has still to pass.
 
-spec fn all_within(ours: Forest<Count>, theirs: Forest<Count>) -> Bool {
+pub spec fn all_within(ours: Forest<Count>, theirs: Forest<Count>) -> Bool {
   (:more(a, our_rest), :more(b, their_rest)) = (ours, theirs) else return true
   model.is_within(a, b) and all_within(our_rest, their_rest)
 }

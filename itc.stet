@@ -262,9 +262,17 @@ internal fn Version.is_within(self, other: Version) -> Bool {
 }
 
 // These two answer as `is_within` does, for many versions that are compared with the same one.
-internal fn Version.as_ceiling(self) -> Ceiling { Ceiling.new(@history) }
+internal fn Version.as_ceiling(self) -> Ceiling {
+  claim every point: Point { result.tree.at(point) == @count_at(point) }
 
-internal fn Version.is_under(self, limit: Ceiling) -> Bool { limit.covers(@history) }
+  Ceiling.new(@history)
+}
+
+internal fn Version.is_under(self, limit: Ceiling) -> Bool {
+  claim result == every point: Point { @count_at(point) <= limit.tree.at(point) }
+
+  limit.covers(@history)
+}
 
 table order(is_within_other: Bool, includes_other: Bool) -> Order {
   true  | true  => :equal

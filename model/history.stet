@@ -23,6 +23,13 @@ pub spec fn highest(history: History) -> Count {
   }
 }
 
+pub spec fn lowest(history: History) -> Count {
+  match history {
+    :flat(count) => count
+    :split(halves) => min(lowest(halves.left), lowest(halves.right))
+  }
+}
+
 // Whether the other history has heard of everything that this one has.
 pub spec fn is_within(history: History, other: History) -> Bool {
   claim result == every point: Point { history.at(point) <= other.at(point) }
@@ -31,6 +38,15 @@ pub spec fn is_within(history: History, other: History) -> Bool {
   by_halves(history)
   if history is :flat(ours) and other is :flat(theirs) { return ours <= theirs }
   is_within(history.left(), other.left()) and is_within(history.right(), other.right())
+}
+
+pub proof fn flat_is_within(count: Count, other: History) {
+  claim is_within(:flat(count), other) == (count <= lowest(other))
+
+  if other is :split(halves) {
+    flat_is_within(count, halves.left)
+    flat_is_within(count, halves.right)
+  }
 }
 
 // Whether this history has a higher count than the other, anywhere in the portion.

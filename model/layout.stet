@@ -40,6 +40,39 @@ pub proof fn first_tree_is_found<T: Plain + Equal>(tree: Tree<T>, rest: [Node<T>
   }
 }
 
+// Returns the subtree whose top is the node at that index.
+pub spec fn subtree_at<T: Plain + Equal>(tree: Tree<T>, at: Int) -> Tree<T> {
+  :split(halves) = tree else return tree
+  right_at = 1 + halves.left.node_count()
+  if at <= 0 { return tree }
+  if at < right_at {
+    subtree_at(halves.left, at - 1)
+  } else {
+    subtree_at(halves.right, at - right_at)
+  }
+}
+
+pub proof fn halves_follow_their_branch<T: Plain + Equal>(tree: Tree<T>, at: Int) {
+  require 0 <= at < tree.node_count()
+
+  spec subtree = subtree_at(tree, at)
+
+  claim nodes_of(tree)[at] == top_of(subtree) and at + subtree.node_count() <= tree.node_count()
+  claim if subtree is :split(halves) {
+    subtree_at(tree, at + 1) == halves.left
+      and subtree_at(tree, at + 1 + halves.left.node_count()) == halves.right
+  }
+
+  if tree is :split(halves) and at > 0 {
+    right_at = 1 + halves.left.node_count()
+    if at < right_at {
+      halves_follow_their_branch(halves.left, at - 1)
+    } else {
+      halves_follow_their_branch(halves.right, at - right_at)
+    }
+  }
+}
+
 // How many of the first nodes are branches.
 pub spec fn branches_in<T: Plain + Equal>(nodes: [Node<T>], first: Int) -> Int {
   require 0 <= first <= nodes.size
