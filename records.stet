@@ -23,6 +23,14 @@ pub spec fn value_at<V: Owned>(records: Records<V>, key: Str, version: Version) 
   if records.get(key) is some(held) and held.get(version) is some(each) { each.value } else { none }
 }
 
+pub spec fn carried_at<V: Owned>(records: Abridged<V>, key: Str, version: Version) -> V? {
+  if records.get(key) is some(held) and held.get(version) is some(some(each)) {
+    each.value
+  } else {
+    none
+  }
+}
+
 pub spec fn has_entry<T: Owned>(records: Entries<T>, key: Str, version: Version) -> Bool {
   records.get(key) is some(held) and held.has(version)
 }
@@ -127,12 +135,33 @@ pub fn remove<V: Owned>(edit records: Records<V>, key: Str, versions: [Version])
 
 // Leaves out each value whose version is before or equal to `since`.
 pub fn abridged<V: Owned + Copy>(records: Records<V>, since: Version) -> Abridged<V> {
+  claim is_abridgment(result, records, since)
+  claim if has_no_empty_key(records) { has_no_empty_key(result) }
+
   ceiling = since.as_ceiling()
   var out: Abridged<V> = Map()
   out.reserve(records.size)
   for key, held in records {
+    invariant if has_no_empty_key(records) { has_no_empty_key(out) }
+    invariant every k: Text {
+      every v: Version {
+        has_entry(out, k, v) == (not _rest.has(k) and has_entry(records, k, v))
+          and identical(
+            carried_at(out, k, v),
+            if _rest.has(k) or v.is_within(since) { none } else { value_at(records, k, v) },
+          )
+      }
+    }
+
     var entries = Map<Version, Held<V>?>()
     for version, each in held {
+      invariant every v: Version {
+        entries.has(v) == (held.has(v) and not _rest.has(v))
+          and if entries.get(v) is some(entry) {
+            identical(entry, if v.is_within(since) { none } else { held[v] })
+          }
+      }
+
       entries[version] = if version.is_under(ceiling) { none } else { each }
     }
 
@@ -140,6 +169,18 @@ pub fn abridged<V: Owned + Copy>(records: Records<V>, since: Version) -> Abridge
   }
 
   out
+}
+
+pub spec fn is_abridgment<V: Owned>(part: Abridged<V>, whole: Records<V>, since: Version) -> Bool {
+  every key: Text {
+    every version: Version {
+      has_entry(part, key, version) == has_entry(whole, key, version)
+        and identical(
+          carried_at(part, key, version),
+          if version.is_within(since) { none } else { value_at(whole, key, version) },
+        )
+    }
+  }
 }
 
 // Each side has heard of just the writes that are within its version. So if it lacks a value that
@@ -175,6 +216,14 @@ pub fn merge<V: Owned + Copy>(
 
 // Whether a value is left out that someone at this version hasn't heard of.
 pub fn leaves_out_news<V: Owned>(records: Abridged<V>, heard: Version) -> Bool {
+  claim result == any key: Text {
+    any version: Version {
+      has_entry(records, key, version)
+        and carried_at(records, key, version) is none
+        and not version.is_within(heard)
+    }
+  }
+
   records.any(
     (_, held) => held.any((version, entry) => entry is none and not version.is_within(heard))
   )
@@ -187,9 +236,47 @@ pub fn merge_abridged<V: Owned + Copy>(
   theirs: Abridged<V>,
   their_version: Version,
 ) {
+  claim is_abridged_merge(ours, old ours, our_version, theirs, their_version)
+  claim has_no_empty_key(ours)
+
   drop_removed(edit ours, theirs, their_version)
+  spec kept = ours
   for key, held in theirs {
+    invariant has_no_empty_key(ours)
+    invariant every k: Text {
+      every v: Version {
+        identical(
+          value_at(ours, k, v),
+          if not _rest.has(k)
+              and not v.is_within(our_version)
+              and carried_at(theirs, k, v) is not none {
+            carried_at(theirs, k, v)
+          } else {
+            value_at(kept, k, v)
+          },
+        )
+      }
+    }
+
+    spec before = ours
     for version, entry in held {
+      invariant has_no_empty_key(ours)
+      invariant every k: Text {
+        every v: Version {
+          identical(
+            value_at(ours, k, v),
+            if k == key
+                and not _rest.has(v)
+                and not v.is_within(our_version)
+                and held.get(v) is some(some(done)) {
+              done.value
+            } else {
+              value_at(before, k, v)
+            },
+          )
+        }
+      }
+
       if entry is some(each) and not version.is_within(our_version) {
         add(edit ours, key, version, each.value)
       }
@@ -295,6 +382,24 @@ pub spec fn is_merge<V: Owned>(
           (kept, _) => kept
         },
       )
+    }
+  }
+}
+
+pub spec fn is_abridged_merge<V: Owned>(
+  merged: Records<V>,
+  ours: Records<V>,
+  our_version: Version,
+  theirs: Abridged<V>,
+  their_version: Version,
+) -> Bool {
+  every key: Text {
+    every version: Version {
+      identical(value_at(merged, key, version), match carried_at(theirs, key, version) {
+        some(value) if not version.is_within(our_version) => value
+        none if not has_entry(theirs, key, version) and version.is_within(their_version) => none
+        else => value_at(ours, key, version)
+      })
     }
   }
 }

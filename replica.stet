@@ -5,7 +5,9 @@ must only panic explicitly
 import bytes { Bytes }
 import json { Json }
 import ./itc { CountExhausted, Overlap, Stamp, TooSmallToFork, Version, VersionAhead }
-import ./records { Abridged, Records, Versioned, is_merge, value_at }
+import ./records {
+  Abridged, Records, Versioned, is_abridged_merge, is_abridgment, is_merge, value_at,
+}
 
 // A copy of a replica has the same stamp, so only one of the copies may go on being used.
 pub type Replica<V: Owned> { stamp: Stamp, records: Records<V> }
@@ -79,6 +81,8 @@ pub Update<V: Owned + Copy> is StandIn {
   fn stand_in(self) -> SavedUpdate<V> { SavedUpdate { version: @version, records: @records } }
 
   fn from_stand_in(take saved: SavedUpdate<V>) -> Update<V>? {
+    claim result is not some(update) or update.is_valid()
+
     if not records.can_be_held(saved.records, saved.version) { return none }
     Update { version: saved.version, records: saved.records }
   }
@@ -241,6 +245,9 @@ pub fn Replica.merge<V: Owned + Copy>(edit self, snapshot: Snapshot<V>) fails Ve
 
 // Like `snapshot`, but leaves out each value whose version is before or equal to the given one.
 pub fn Replica.update_since<V: Owned + Copy>(self, version: Version) -> Update<V> {
+  claim result.version == @stamp.version() and is_abridgment(result.records, @records, version)
+  claim if @is_valid() { result.is_valid() }
+
   Update { version: @stamp.version(), records: records.abridged(@records, version) }
 }
 
@@ -251,6 +258,24 @@ pub fn Update.version(self) -> Version { @version }
 // update leaves out. An update since this replica's own version never leaves one out.
 pub fn Replica.merge_update<V: Owned + Copy>(edit self, update: Update<V>)
     fails VersionAhead | MissingValues {
+  spec observed = after_observing(old @stamp, update.version)
+
+  claim (fails VersionAhead) == (observed is none)
+  claim (fails MissingValues)
+    == (observed is not none and records.leaves_out_news(update.records, (old @stamp).version()))
+  claim if fails { identical(self, old self) }
+  claim if (old self).is_valid() and update.is_valid() { @is_valid() }
+  claim if succeeds {
+    observed == @stamp
+      and is_abridged_merge(
+        @records,
+        old @records,
+        (old @stamp).version(),
+        update.records,
+        update.version,
+      )
+  }
+
   // An old copy has to be told that first, since no other update would help it.
   var stamp = copy @stamp
   stamp.observe(update.version)
@@ -280,11 +305,13 @@ pub fn Replica.join<V: Owned + Copy>(edit self, other: Replica<V>) fails Overlap
 
 // Claims are written in terms of these.
 
-// Every call that makes or changes a replica or a snapshot claims this. It mustn't be a claim on
-// the types, which each user's release would have to prove again for its own type of value.
+// Every call that makes or changes a replica, snapshot or update claims this. It mustn't be a claim
+// on the types, which each user's release would have to prove again for its own type of value.
 internal spec fn Replica.is_valid(self) -> Bool { records.is_valid(@records, @stamp.version()) }
 
 internal spec fn Snapshot.is_valid(self) -> Bool { records.is_valid(@records, @version) }
+
+internal spec fn Update.is_valid(self) -> Bool { records.is_valid(@records, @version) }
 
 internal spec fn Replica.clock(self) -> Stamp { @stamp }
 
