@@ -5,11 +5,12 @@ part proved_replicas
 
 import bytes { Bytes }
 import json { Json }
-import ./itc { Order, Replica, Snapshot, Stamp, Version }
+import ./itc { MissingValues, Order, Replica, Snapshot, Stamp, Update, Version, VersionAhead }
 import ./line { Point }
 import ./records { Records, Versioned, is_merge, is_reading, value_at }
 import ./replica as replicas {
-  SavedReplica, SavedSnapshot, after_event, after_fork, after_joining, after_observing, is_change,
+  SavedReplica, SavedSnapshot, SavedUpdate, after_event, after_fork, after_joining, after_observing,
+  is_change,
 }
 
 // Joining a fork restores the original exactly, whichever of the two retires.

@@ -33,3 +33,14 @@ test "a fleet reaches a conflict, and resolves it" {
   fleet.retire(0, 1)
   expect fleet.edits.size == 3 and fleet.replicas[0].get("title").map(each => each.value) == [1]
 }
+
+test "a fleet refuses an update that follows a lost one, and takes a fuller one" {
+  var fleet = Fleet.new()
+  fleet.fork(0)
+  for key in ["title", "body"] { fleet.change(0, key, 7, none) }
+  fleet.send(0)
+  maker = fleet.replicas[0]
+  expect fleet.receive_update(1, 0, maker, fleet.edits[0].version) fails MissingValues {}
+  fleet.receive_update(1, 0, maker, fleet.replicas[1].version())
+  expect fleet.replicas[1].keys() == ["body", "title"]
+}

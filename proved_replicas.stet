@@ -2,21 +2,35 @@
 
 part of proved
 
-// A format writes a replica or a snapshot as its stand-in, so it reads back in two steps.
+// A format writes a replica, a snapshot or an update as its stand-in, so it reads back in two
+// steps.
 
-pub data StandIns is Json, Bytes { replica: SavedReplica<Text>, snapshot: SavedSnapshot<Text> }
+pub data StandIns is Json, Bytes {
+  replica: SavedReplica<Text>,
+  snapshot: SavedSnapshot<Text>,
+  update: SavedUpdate<Text>,
+}
 
 pub proof fn stand_ins_read_back(saved: StandIns) {
   claim json.try_decode<StandIns>(json.encode(saved)) == saved
   claim bytes.try_decode<StandIns>(bytes.encode(saved)) == saved
 }
 
-pub proof fn stand_ins_lose_nothing(replica: Replica<Int>, snapshot: Snapshot<Int>) {
+pub proof fn stand_ins_lose_nothing(
+  replica: Replica<Int>,
+  snapshot: Snapshot<Int>,
+  update: Update<Int>,
+) {
   claim if replica.is_valid() { Replica<Int>.from_stand_in(replica.stand_in()) == replica }
   claim if snapshot.is_valid() { Snapshot<Int>.from_stand_in(snapshot.stand_in()) == snapshot }
+  claim if update.is_valid() { Update<Int>.from_stand_in(update.stand_in()) == update }
 }
 
-data SavedRecords is Json, Bytes { replica: Replica<Int>, snapshot: Snapshot<Int> }
+data SavedRecords is Json, Bytes {
+  replica: Replica<Int>,
+  snapshot: Snapshot<Int>,
+  update: Update<Int>,
+}
 
 pub type ReplicaCall =
   | seed
@@ -27,9 +41,11 @@ pub type ReplicaCall =
   | delete(Text)
   | delete_only(Text, List<Version>)
   | merge(Snapshot<Int>)
+  | update_since(Version)
+  | merge_update(Update<Int>)
   | join(Replica<Int>)
   | equals(Replica<Int>)
-  | encode
+  | encode(Update<Int>)
   | decode_json(Text)
   | decode_bytes(List<u8>)
 
@@ -47,15 +63,75 @@ pub fn every_replica_call_ends(edit replica: Replica<Int>, call: ReplicaCall) {
     :delete(key) => replica.delete(key)
     :delete_only(key, versions) => replica.delete_only(key, versions)
     :merge(snapshot) => replica.merge(snapshot)
+    :update_since(version) => {
+      update = replica.update_since(version)
+      _ = (update.version(), update == replica.update_since(replica.version()))
+    }
+    :merge_update(update) => replica.merge_update(update)
     :join(other) => replica.join(other)
     :equals(other) => _ = (replica == other, replica.snapshot() == other.snapshot())
-    :encode => {
-      saved = SavedRecords { replica, snapshot: replica.snapshot() }
+    :encode(update) => {
+      saved = SavedRecords { replica, snapshot: replica.snapshot(), update }
       _ = (json.encode(saved), bytes.encode(saved))
     }
     :decode_json(text) => _ = json.try_decode<SavedRecords>(text)
     :decode_bytes(packed) => _ = bytes.try_decode<SavedRecords>(packed)
   }
+}
+
+// An update does what the whole snapshot would have, unless it lacks one of the values that the
+// snapshot would have brought. This holds even of old copies, and of replicas from different seeds.
+pub fn merge_update_from(edit receiver: Replica<Int>, maker: Replica<Int>, since: Version) {
+  spec before = old receiver
+  spec observed = after_observing(before.clock(), maker.version())
+
+  claim (fails VersionAhead) == (observed is none)
+  claim (fails MissingValues)
+    == (observed is not none and any key: Text {
+      any version: Version {
+        value_at(maker.contents(), key, version) is not none
+          and version.is_within(since)
+          and not version.is_within(before.version())
+      }
+    })
+
+  claim if fails { identical(receiver, before) }
+  claim if before.is_valid() and maker.is_valid() { receiver.is_valid() }
+
+  // This is what `merge` claims of the maker's snapshot.
+  claim if succeeds {
+    observed == receiver.clock()
+      and is_merge(
+        receiver.contents(),
+        before.contents(),
+        before.version(),
+        maker.contents(),
+        maker.version(),
+      )
+  }
+
+  receiver.merge_update(maker.update_since(since))
+}
+
+// Returns a replica that has merged the update once, and one that has merged it twice.
+pub fn twice_is_once(replica: Replica<Int>, update: Update<Int>) -> (Replica<Int>, Replica<Int>)? {
+  proved require update.is_valid()
+
+  claim succeeds
+    and if result is some((once, twice)) {
+      once.clock() == twice.clock() and every key: Text {
+        every version: Version {
+          value_at(once.contents(), key, version) == value_at(twice.contents(), key, version)
+        }
+      }
+    }
+
+  var once = copy replica
+  once.merge_update(update) catch _ { return none }
+  var twice = copy once
+  twice.merge_update(update)
+  proof itc.has_one_form(once.clock(), twice.clock())
+  (once, twice)
 }
 
 // A write, or a deletion if it has no value, and what its maker held just before it.
@@ -176,6 +252,40 @@ pub fn Fleet.receive(edit self, who: Size, which: Size) {
   )
 }
 
+// Delivers an update in place of a snapshot, made by that snapshot's maker since any version at
+// all. If it's refused, nothing has happened.
+pub fn Fleet.receive_update(
+  edit self,
+  who: Size,
+  which: Size,
+  maker: Replica<Int>,
+  since: Version,
+) {
+  require who < @replicas.size, which < @snapshots.size
+  proved require identical(maker.snapshot(), @snapshots[which])
+
+  claim never (fails VersionAhead)
+  claim if since.is_within(old @replicas[who].version()) { succeeds }
+
+  var network = copy @network, receiver = copy @replicas[who]
+  network.receive(who, which)
+  merge_update_from(edit receiver, maker, since)
+  proof versions_tell_what_was_heard(self)
+  proof merging_holds_just(
+    receiver.contents(),
+    network.participants[who].heard,
+    @replicas[who].contents(),
+    @replicas[who].version(),
+    @network.participants[who].heard,
+    @snapshots[which].contents(),
+    @snapshots[which].version(),
+    @network.messages[which].heard,
+    @edits,
+  )
+  @network = network
+  @replicas[who] = receiver
+}
+
 // A replica can always retire into any other.
 pub fn Fleet.retire(edit self, who: Size, heir: Size) {
   require who < @replicas.size, heir < @replicas.size, who != heir
@@ -285,7 +395,7 @@ pub proof fn no_write_is_lost_unseen(fleet: Fleet, who: Size, which: Size) {
   }
 }
 
-// No late snapshot brings a value back to a device that has heard of its removal.
+// No late snapshot or update brings a value back to a device that has heard of its removal.
 pub proof fn no_removal_is_undone(fleet: Fleet, who: Size, which: Size) {
   require who < fleet.replicas.size, which < fleet.edits.size
 
