@@ -1,6 +1,6 @@
 // What README.md warns of, and the way out that it gives.
 
-import itc { Replica, Snapshot, Stamp, VersionAhead }
+import itc { Replica, Snapshot, Stamp, Update, VersionAhead }
 import json
 import ./syncing { exchange, laptop_and_phone, shown }
 
@@ -36,6 +36,12 @@ test "a false snapshot can remove every value, and the loss spreads" {
   expect shown(phone) == "1:" and shown(laptop) == "1: title=a@1"
   laptop.merge(phone.snapshot())
   expect shown(laptop) == "1:"
+}
+
+test "so can a false update" {
+  var (_, phone) = laptop_and_phone()
+  phone.merge_update(json.decode<Update<Text>>(`{"version":"1","records":{}}`))
+  expect shown(phone) == "1:"
 }
 
 test "a false snapshot can plant a value, and get its receiver's snapshots refused" {

@@ -1,6 +1,7 @@
 // Replicas, snapshots and updates as fields of what a user saves or sends.
 
 import bytes { Bytes }
+import codec
 import itc { Replica, Snapshot, Update, Version }
 import json { Json }
 import ./syncing { exchange, laptop_and_phone, shown }
@@ -62,6 +63,15 @@ test "only a replica's JSON has the stamp, and neither can be read as the other"
   expect json.encode(laptop.snapshot()) == `{"version":"2",` + records_json + "}"
   expect json.try_decode<Replica<Text>>(json.encode(laptop.snapshot())) is none
   expect json.try_decode<Snapshot<Text>>(json.encode(laptop)) is none
+}
+
+test "the bytes that were saved before there were updates still read back" {
+  (laptop, _) = in_conflict()
+  replica = "82c60db6924728312c30293a3262457469746c65644528322c312981949141624528312c32298194914163"
+  snapshot = "82b692e6e862457469746c65644528322c312981949141624528312c322981949141634132"
+  expect bytes.try_decode<Replica<Text>>(codec.from_hex(replica) else panic("not hex")) == laptop
+  expect bytes.try_decode<Snapshot<Text>>(codec.from_hex(snapshot) else panic("not hex"))
+    == laptop.snapshot()
 }
 
 // It carries "b" at (2,1), and leaves out "c" at (1,2).
