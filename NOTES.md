@@ -24,7 +24,7 @@
 18. Reading or changing one key doesn't walk or copy the others. For trees of a given size, a merge's time grows in proportion to the number of values, even if they're all under one key.
 19. An update carries no value whose version is before or equal to the one that it was made since, and carries all the others. Making one never fails, and changes nothing.
 20. Merging an update does exactly what merging the whole snapshot would have, including a refusal with `VersionAhead`. The one exception is that it fails with `MissingValues`, and changes nothing, if the snapshot would have brought a value that the update leaves out.
-21. Making or merging an update takes about as long as it does for the whole snapshot, or less.
+21. Making or merging an update takes about as long as it does for the whole snapshot, or less. Making one has to read each value's own version, which a snapshot doesn't, but it walks the given version only once.
 
 ## Other rules
 - The stamp that's forked keeps the left part of its portion, and the new one gets the right.
@@ -37,3 +37,5 @@
 - A deletion that removes nothing is never refused, even if the counts are exhausted.
 - If a snapshot has another value under a key and version that the replica already holds, the replica keeps its own. Only an old copy's snapshot or a false one can.
 - Reading a replica, snapshot or update accepts its keys and values in any order, and refuses a key that's there twice. Equal replicas may write theirs in different orders.
+- An update has the key and version of each value that it leaves out. In JSON, `null` stands in the value's place.
+- If an update is both ahead of an old copy and missing values, the failure is `VersionAhead`.

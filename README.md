@@ -6,7 +6,7 @@ A **replica** keeps a set of records in sync, and is what most apps want. **Stam
 Add the package with `stet add PATH/TO/THIS/FOLDER clocks/itc`.
 
 ## Replicas
-A replica is one device's copy of a map from text keys to values of your own type. A new device gets its replica by forking any other, and a device that retires joins its replica to any other. Devices sync by sending each other **snapshots**, which may be lost, late or repeated.
+A replica is one device's copy of a map from text keys to values of your own type. A new device gets its replica by forking any other, and a device that retires joins its replica to any other. Devices sync by sending each other **snapshots**, which may be lost, late or repeated, or smaller [**updates**](#sending-only-whats-new).
 
 ```stet
 import clocks/itc { Replica, Snapshot }
@@ -45,13 +45,54 @@ demo/main.stet is a longer example, in which three devices sync some lists and r
 | `replica.delete(key)`, `replica.delete_only(key, versions)` | Remove all the key's values, or just those, and leave no marker. One that removes nothing isn't an event. |
 | `replica.snapshot()` | Returns a `Snapshot`: the replica's version and values, without its stamp. It can be copied and sent to anyone. |
 | `replica.merge(snapshot)` | Hears of all that the snapshot's maker had, including removals. It fails with `VersionAhead` if this replica is an old copy or the snapshot is false, where it can tell. |
+| `replica.update_since(version)` | Returns an `Update`, which is like a snapshot but leaves out each value whose version is before or equal to the given one. Any version will do. |
+| `replica.merge_update(update)` | Does what merging the whole snapshot would have, including failing with `VersionAhead`. It fails with `MissingValues` if the update leaves out a value that this replica hasn't heard of. |
 | `replica.fork()` | Returns a replica for a new device, with the same values. |
 | `replica.join(other)` | Takes over the other's portion of the clock, and merges its values. It fails with `Overlap` if their portions overlap, as a copy's does. |
-| `replica.version()`, `snapshot.version()` | Return the `Version` of all that it has heard of. |
+| `replica.version()`, `snapshot.version()`, `update.version()` | Return the `Version` of all that it has heard of. |
 
-Replicas and snapshots can be fields of a `Json` or `Bytes` type whenever their values can. Reading refuses a key with no value, two values of one key with the same version, and a value whose version isn't before or equal to the whole's. A saved replica has its stamp in it, so send one only to set up or retire a device.
+Replicas, snapshots and updates can be fields of a `Json` or `Bytes` type whenever their values can. Reading refuses a key with no value, two values of one key with the same version, and a value whose version isn't before or equal to the whole's. A saved replica has its stamp in it, so send one only to set up or retire a device.
 
-The rules under "Using it safely" apply to replicas too. Seed once, use each replica in one place, and save it before a snapshot or a fork leaves the device.
+The rules under "Using it safely" apply to replicas too. Seed once, use each replica in one place, and save it before its version, a snapshot, an update or a fork leaves the device.
+
+### Sending only what's new
+A snapshot has every value in it. To send less, have the other device tell you its version, and send it an update since that.
+
+```stet
+import clocks/itc { Replica, Update, Version }
+import json { Json }
+
+data Request is Json { since: Version }
+data Reply is Json { notes: Update<Text> }
+
+// A real app saves each replica before its request or reply leaves the device.
+fn catch_up(edit receiver: Replica<Text>, sender: Replica<Text>) {
+  request = json.encode(Request { since: receiver.version() })
+  reply = json.encode(Reply { notes: sender.update_since(json.decode<Request>(request).since) })
+  receiver.merge_update(json.decode<Reply>(reply).notes)
+}
+
+fn main() {
+  var laptop = Replica<Text>.seed()  // Only the first device does this.
+  laptop.write("title", "Plan")
+  var phone = laptop.fork()
+
+  laptop.write("body", "Buy bread")
+  phone.write("due", "Friday")
+  catch_up(edit phone, laptop)  // This only sends "Buy bread".
+  catch_up(edit laptop, phone)  // This only sends "Friday".
+  Console.print(phone.keys().join(", "))  // body, due, title
+  Console.print("{laptop.version() == phone.version()}")  // true
+}
+```
+
+An update since a version that its receiver has had can be late or repeated, like a snapshot. You can also skip the request, and pass the version of whatever you last sent there. **But if that was lost or is late, the next update may fail with `MissingValues`,** and so may one that was meant for another device. Nothing has changed, and later updates are likely to fail too until the values arrive. So have the receiver ask again with its own version:
+
+```stet
+phone.merge_update(update) catch MissingValues(_) { catch_up(edit phone, laptop) }
+```
+
+An update still has the key and version of each value that it leaves out, since that's how its receiver tells those from the ones that were removed. So it saves little if your values are no bigger than their keys and versions.
 
 ### Resolving a conflict
 Values that were written unaware of each other stay side by side, even equal ones, and `conflicts()` lists their keys. `get` them, pick one or combine them, and pass that to `write_over` with the versions that you read, as above. To drop some and keep the rest, use `delete_only`. If two devices both resolve a conflict, their answers are a new one.
@@ -73,7 +114,7 @@ for key in old_copy.keys() {
 
 Compare the values, since their versions can't be trusted. This also brings back any that others have replaced or deleted since the backup, and doesn't carry the old copy's deletions. So have someone look over the result, and then throw the old copy away.
 
-A merge believes a snapshot, and takes any value that it has heard of and lacks as removed. **So a bad one loses data without any error,** and the loss spreads to every device that syncs with its receiver.
+All that this section says of snapshots goes for updates too. A merge believes a snapshot, and takes any value that it has heard of and lacks as removed. **So a bad one loses data without any error,** and the loss spreads to every device that syncs with its receiver.
 - **An old copy's snapshot isn't refused by other devices.** Its new writes can pass for ones that were already removed, and it can remove the values that its original wrote after the backup. Devices with equal versions may then read differently.
 - **A false snapshot can remove every value, or plant its own.** It can also claim counts in another device's portion. That device then refuses the snapshots of everyone who took it, and the others can take its next writes for ones that were removed. Nothing here checks who sent a snapshot, or that it's undamaged, so do that before you merge it.
 
@@ -144,7 +185,7 @@ Each call on a stamp or a version takes at most time in proportion to the size o
 - A tree can be 50,000 levels deep, natively and as JavaScript or Wasm. `fork` fails with `TooSmallToFork` sooner than go deeper, and `parse` refuses deeper text. Nothing recurses, so a deep tree needs no more stack than a shallow one.
 - A count can be up to 2^63 - 1. An event fails with `CountExhausted` if every count in its portion is that high.
 
-A replica's forks and changes fail where its stamp's would. Reading or changing one key doesn't walk or copy the others. A snapshot or a fork copies every value. A merge, or reading a snapshot, may walk the whole's version once for each value, so its time grows with the number of values times the number of devices. Limit the size of what you accept from others.
+A replica's forks and changes fail where its stamp's would. Reading or changing one key doesn't walk or copy the others. A snapshot or a fork copies every value. A merge, or reading a snapshot, may walk the whole's version once for each value, so its time grows with the number of values times the number of devices. The same goes for an update. Making one copies just the values that it carries, and walks the given version once and each value's own version once. That takes about as long as a snapshot, unless the values' own versions are large: it was 30 times as long with values that were written after hearing from 500 devices, though still less than encoding the snapshot. Limit the size of what you accept from others.
 
 A call that fails changes nothing.
 
@@ -167,37 +208,40 @@ These hold among any number of devices, whose messages may be lost, late or repe
 - A new event is never before or equal to another stamp, or to a version that was sent earlier.
 - Any stamp can retire into any other, and no part of the line is ever left without an owner. Once just one is left, its next event shrinks it to a single count.
 
-These hold for all replicas and snapshots.
+These hold for all replicas, snapshots and updates.
 - A write or a deletion removes just the values that it should, and a write adds its own under the replica's new version. Each is exactly one event of the stamp's, except that a deletion that removes nothing changes nothing.
-- A fork and a snapshot have the same values. A fork, a change, a merge or a join is refused exactly when the bare stamp's would be, and then nothing changes.
+- A fork and a snapshot have the same values. A fork, a change, a snapshot's merge or a join is refused exactly when the bare stamp's would be, and then nothing changes.
+- An update has its maker's version, and carries exactly the values whose versions aren't before or equal to the given one.
+- Merging it fails with `VersionAhead` exactly when the snapshot's merge would. Otherwise it fails with `MissingValues` exactly when it leaves out a value that the receiver hasn't heard of. Neither changes anything. Any other merge leaves the same stamp and values as the snapshot's would, and a second one isn't refused and leaves them as they are.
 - `get` returns each of the key's values once, in an order that depends only on their versions. `keys` and `conflicts` list just the right keys, in byte order.
 - No key is ever without a value, and no value's version is beyond the whole's, even after reading or merging something false.
-- Each is saved as a stand-in, which reads back from JSON and bytes exactly, and converts back to the same replica or snapshot.
+- Each is saved as a stand-in, which reads back from JSON and bytes exactly, and converts back to the same replica, snapshot or update.
 - Every call ends, and none panics unless memory runs out. That includes `==`, saving, and reading any text or bytes.
 
-These hold among any number of replicas, whose snapshots may be lost, late or repeated (`Fleet` in proved_replicas.stet).
-- Each holds a value exactly when it has heard of its write, and of no change that removed it. So no write is thrown away unless a device that held it changed its key, and no late snapshot brings a removed value back.
+These hold among any number of replicas, whose snapshots and updates may be lost, late or repeated (`Fleet` in proved_replicas.stet).
+- Each holds a value exactly when it has heard of its write, and of no change that removed it. So no write is thrown away unless a device that held it changed its key, and no late snapshot or update brings a removed value back.
 - Those with equal versions give the same answers to `get`, `keys` and `conflicts`.
-- No snapshot, change or join is ever refused.
+- No snapshot, change or join is ever refused. Nor is an update since a version that's before or equal to its receiver's, and no update fails with `VersionAhead`.
 
 ### Where the proofs stop
 - They suppose that memory doesn't run out, and that the caller has left enough stack for a few calls. They rely on the claims of Stet's own libraries.
 - They're about the Stet source, and not the JavaScript or Wasm that's made from it.
-- Those about many devices suppose that there's one seed, that no stamp or replica is reused, and that each version that's observed, or snapshot that's merged, was really given out by one of those. Keeping to that is up to you.
+- Those about many devices suppose that there's one seed, that no stamp or replica is reused, and that each version that's observed, or snapshot or update that's merged, was really given out by one of those. Keeping to that is up to you.
 - A replica's calls are proved with `Int` values, and its stand-in's formats with `Text`. The code never looks inside a value, but your own type's format is up to you.
-- JSON and bytes are proved for one record that has a stamp and a version, and one that has the two stand-ins, written by `encode` and read by `try_decode`. Another record's other fields, and any limit that your server puts on a message's size, are outside that.
+- JSON and bytes are proved for one record that has a stamp and a version, and one that has the three stand-ins, written by `encode` and read by `try_decode`. Another record's other fields, and any limit that your server puts on a message's size, are outside that.
 
 ## What's only tested
 - That malformed text, or a record that's cut short, is refused, where and why, and that text with spaces or alike halves is accepted and tidied. The proofs only say what becomes of text that this package wrote.
 - That the forked stamp keeps the left part, and which counts an event raises, and how far within that bound, when several choices are equally small.
-- That a replica or a snapshot reads back from end to end, with values of several types, that a value's version is refused if it's there twice, and the harm that an old copy or a false snapshot does (tests/saving.tests, tests/harm.tests).
+- That a replica, a snapshot or an update reads back from end to end, with values of several types, that a value's version is refused if it's there twice, and the harm that an old copy or a false snapshot does (tests/saving.tests, tests/harm.tests).
+- That the values that an update leaves out aren't in its JSON, and that one new note among 1,000 takes under a tenth of the snapshot's JSON or bytes (tests/updates.tests).
 - That the answers are the same as JavaScript and as Wasm, and that JSON and bytes never panic on the deepest trees. The gate runs every test in Node in both forms (test/js.sh, test/wasm.sh). No browser was tried.
 
-Writing 100,000 keys on ten replicas and merging them through JSON has to take under 10 seconds natively (test/many_records.stet). Nothing else checks how long a call takes, beyond running 100,000 values under one key, and the deepest and widest stamps (tests/depth.tests, test/largest.stet).
+Writing 100,000 keys on ten replicas and merging them through JSON has to take under 10 seconds natively, and syncing them by three updates, one since a version of the greatest depth, under 5 (test/many_records.stet). Nothing else checks how long a call takes, beyond running 100,000 values under one key, and the deepest and widest stamps (tests/depth.tests, test/largest.stet).
 
 ## How it's built
 Each tree is kept as one list of its nodes (packed.stet), and every operation is a loop. model/ defines the same operations by recursion, which is easier to reason about, and never runs. The rules above are proved of those definitions, and each loop is proved to give their answers.
 
-A replica (replica.stet) is a stamp and a map from each key and version to a value (records.stet). Its version says which writes it has heard of, so one that it has heard of and lacks was removed. That's why it needs no markers, and why a snapshot has to be whole.
+A replica (replica.stet) is a stamp and a map from each key and version to a value (records.stet). Its version says which writes it has heard of, so one that it has heard of and lacks was removed. That's why it needs no markers, and why a snapshot has to be whole, and an update has to name what it leaves out.
 
 The idea is from "Interval Tree Clocks: A Logical Clock for Dynamic Systems", by Almeida, Baquero and Fonte (2008). The text and the exact counts differ from that paper's, so stamps can't be exchanged with other implementations.
