@@ -27,7 +27,6 @@ pub fn Ceiling.new(counts: History) -> Ceiling {
   view = counts.view()
   var summaries = List.filled(view.size(), Summary { lowest: 0, end: 0 })
   for at in reverse 0..summaries.size {
-    invariant summaries.size == view.size()
     invariant every i in at..summaries.size { summaries[i].is_of(view.tree, i) }
 
     proof layout.halves_follow_their_branch(view.tree, at)
