@@ -201,7 +201,7 @@ These hold for all stamps and versions.
 - Every stamp and version, of any size, reads back as exactly what was written: by `parse`, by `read`, and as a field of a `Json` or `Bytes` record.
 - A call that fails changes nothing. Every call ends, whatever text it's given, and none panics unless memory runs out, however deep its trees are. That includes `==`, and using a stamp or version as a key.
 
-These hold among any number of devices, whose messages may be lost, late or repeated (`Network` in proved.stet).
+These hold among any number of devices that follow "Using it safely", even if messages are lost, late or repeated (`Network` in proved.stet).
 - Comparisons agree in full with real causality. A stamp or version is before or equal to another exactly when the other's maker had heard of all its events. So throwing away old news never loses a change.
 - A version is never refused.
 - An event is never refused, since no count gets above the number of events so far.
@@ -209,26 +209,31 @@ These hold among any number of devices, whose messages may be lost, late or repe
 - Any stamp can retire into any other, and no part of the line is ever left without an owner. Once just one is left, its next event shrinks it to a single count.
 
 These hold for all replicas, snapshots and updates.
-- A write or a deletion removes just the values that it should, and a write adds its own under the replica's new version. Each is exactly one event of the stamp's, except that a deletion that removes nothing changes nothing.
-- A fork and a snapshot have the same values. A fork, a change, a snapshot's merge or a join is refused exactly when the bare stamp's would be, and then nothing changes.
+- A write or a deletion removes all of its key's values, or just those that it names, and no others. A write adds its own under the replica's new version. Each is exactly one event, except that a deletion that removes nothing changes nothing.
+- A fork or a snapshot has the same values as the replica that made it.
+- Forking, writing, deleting, merging a snapshot and joining are refused exactly when a bare stamp would refuse that fork, event, `observe` or join. Then nothing changes.
 - An update has its maker's version, and carries exactly the values whose versions aren't before or equal to the given one.
-- Merging it fails with `VersionAhead` exactly when the snapshot's merge would. Otherwise it fails with `MissingValues` exactly when it leaves out a value that the receiver hasn't heard of. Neither changes anything. Any other merge leaves the same stamp and values as the snapshot's would, and a second one isn't refused and leaves them as they are.
+- Merging an update fails with `VersionAhead` exactly when merging the whole snapshot would. Otherwise it fails with `MissingValues` exactly when it leaves out a value that the receiver hasn't heard of. A failure changes nothing.
+- An update that's accepted has the same effect as the whole snapshot. Merging it again succeeds, and changes nothing.
 - `get` returns each of the key's values once, in an order that depends only on their versions. `keys` and `conflicts` list just the right keys, in byte order.
 - No key is ever without a value, and no value's version is beyond the whole's, even after reading or merging something false.
-- Each is saved as a stand-in, which reads back from JSON and bytes exactly, and converts back to the same replica, snapshot or update.
+- Saving takes two steps, and each can be undone exactly: copying a replica, snapshot or update into a plain record, and writing that as JSON or bytes. The two together are only tested.
 - Every call ends, and none panics unless memory runs out. That includes `==`, saving, and reading any text or bytes.
 
-These hold among any number of replicas, whose snapshots and updates may be lost, late or repeated (`Fleet` in proved_replicas.stet).
+These hold among any number of replicas that follow "Using it safely", even if snapshots and updates are lost, late or repeated (`Fleet` in proved_replicas.stet).
 - Each holds a value exactly when it has heard of its write, and of no change that removed it. So no write is thrown away unless a device that held it changed its key, and no late snapshot or update brings a removed value back.
 - Those with equal versions give the same answers to `get`, `keys` and `conflicts`.
-- No snapshot, change or join is ever refused. Nor is an update since a version that's before or equal to its receiver's, and no update fails with `VersionAhead`.
+- No write, deletion, snapshot or join is ever refused.
+- An update is never refused if it was made since a version that's before or equal to its receiver's. Any other can only fail with `MissingValues`.
 
 ### Where the proofs stop
 - They suppose that memory doesn't run out, and that the caller has left enough stack for a few calls. They rely on the claims of Stet's own libraries.
 - They're about the Stet source, and not the JavaScript or Wasm that's made from it.
-- Those about many devices suppose that there's one seed, that no stamp or replica is reused, and that each version that's observed, or snapshot or update that's merged, was really given out by one of those. Keeping to that is up to you.
-- A replica's calls are proved with `Int` values, and its stand-in's formats with `Text`. The code never looks inside a value, but your own type's format is up to you.
-- JSON and bytes are proved for one record that has a stamp and a version, and one that has the three stand-ins, written by `encode` and read by `try_decode`. Another record's other fields, and any limit that your server puts on a message's size, are outside that.
+- Those about many devices suppose that there's one seed, that no stamp or replica is reused, and that every version, snapshot and update really came from one of the devices. Keeping to that is up to you. Otherwise data can be lost without any error.
+- **They also suppose that each value arrives just as it was written.** If you add a field to your value's type, a device with the older app drops it from the JSON that it reads, and passes the value on without it. Its version is the same, so no later sync brings the field back. To prevent that, give the type a `json.Unknown` field from the start.
+- A replica's calls are proved with `Int` values, and its JSON and bytes with `Text`. The code never looks inside a value, but your own type's format is up to you.
+- JSON and bytes are proved for sample records, written by `encode` and read by `try_decode`. That leaves out `json.decode`, which the examples use, your own record's other fields, and any limit that your server puts on a message's size.
+- Your program's `must not panic` can't use the proofs that nothing panics, and so rejects these calls. `must only panic explicitly` accepts them.
 
 ## What's only tested
 - That malformed text, or a record that's cut short, is refused, where and why, and that text with spaces or alike halves is accepted and tidied. The proofs only say what becomes of text that this package wrote.
