@@ -35,3 +35,23 @@ Each is within what README.md says, or is outside what it promises, but could hu
 4. **A backup from before a fork loses the new device's writes with no error.** The laptop is backed up, forks the phone, and is restored. The laptop writes "x", the phone writes "y", and each merges the other's snapshot. Neither is refused, and "y" is gone from both. README.md warns of old copies, but as losing their own writes and their original's.
 5. **A program that says `must not panic` can't be released with the package,** though its calls are proved not to panic. Stet reports the `panic` in packed.stet, even for `fork`, `event` or `compare`. `must only panic explicitly` works.
 6. **A merge's time is values times devices,** as README.md says. With 100,000 values, an update with one new value takes 0.8 s among 5,000 devices, and 7.7 s among 50,000. So does loading the replica.
+
+## 2027-01-07, a second review, at 5b431fc
+No new bug. The code hasn't changed since the review above, whose findings weren't tried again.
+
+### What was tried
+- A hub server that keeps its replicas in Stet's store: 100 forks and writes from 8 callers at once, odd keys, a version in a URL, an update of 10,000 notes, and a restart after a kill.
+- A web page's tests, with keys such as `__proto__`, the largest count, and a key or a version that's there twice. Stamps read from CSV, and 16 forks that were written to by `cores.map` and then joined.
+- An app that records its saved types by `stet accept`, and then changes them or takes a newer copy of the package.
+- Replacing a device 10,000 times, in three patterns, among 2 to 50 devices.
+- A retirement that arrives twice, a restored backup that forks or syncs before it's noticed, and a replica that's merged or joined with itself.
+- Times of writes, deletions, snapshots, updates and merges, for 20,000 and 80,000 values, natively, as JavaScript and as Wasm.
+
+### For the owner to decide
+The first three break README.md's rule to use each stamp in one place, but in ways that an app could easily miss.
+
+1. **A retirement that arrives twice can delete another device's writes, with no error.** The laptop writes "title" and forks the phone. The phone retires, by sending its replica as JSON, and the laptop joins that and then forks a tablet. The phone's message arrives again, as it would after a lost reply, and this join is accepted too. The laptop writes "x", the tablet writes "y", and each merges the other's snapshot. Both are at `2`, and "y" is gone. Without the fork in between, the second join fails with `Overlap`, so an app's tests would suggest that a retry is safe. README.md doesn't say how to hand over a replica if messages can be lost or repeated.
+2. **One write can be enough for an old copy to go unnoticed, however far behind it is.** The laptop forks the phone, which forks the tablet and is backed up. The phone writes 50 keys, which the laptop merges, and the tablet writes one key 50 times. The restored backup merges the tablet's snapshot, and makes one write, which raises its count from 0 to 50. It and the laptop then merge each other's snapshots. Neither is refused, and all 50 keys are gone. README.md says that an old copy refuses "until its own changes have caught up", which sounds as if it would take 50.
+3. **A new fork of an old copy is an old copy too, and README.md doesn't say so.** The laptop's stamp forks the phone, is backed up, and has three events, which the phone observes. The restored backup forks a tablet, and then recovers from the laptop's last version, with all of README.md's conditions met. The tablet's first event is `:before` the phone, which never heard of it. The tablet also refuses both of the others' versions. As it was never restored, README.md would have it drop those as forged.
+4. **Two devices' versions can grow without limit, though every retired device rejoins.** Each new phone is forked from the old one, which then retires into the laptop, and both write and sync. After 10, 100 and 1,000 replacements, the version takes 46, 508 and 6,010 bytes, and the 50,000th fails with `TooSmallToFork`. That would matter for sessions or workers that replace one another. With stamps that are forked from the laptop instead, it takes 12 bytes after 10,000.
+5. **Adding an optional field to a saved replica's values stops the app's build.** Read `data Saved { notes: Replica<Note> }` by `json.decode_saved`, with `is_saved = true` and `data Note { text: Text }`. Run `stet accept`, and add `due: Text? = none` to Note. With an empty cache, `stet check` takes 98 s, and fails with three `old-bytes` errors, one of which says that saved `Version` values may not be readable. With a `Map<Text, Note>` it passes at once. A server's store fails in the same way, and an app that only updates the package from 60f5975 gets four such errors. The old JSON does read back after the new field, once the user vouches for the package with the `Replica:same` and `Version:same` words that check prints.
