@@ -13,6 +13,7 @@ awk '
   /^```/ && code ~ /\nfn main\(/ { printf "%s", code > ("programs/readme_" ++count ".stet") }
   { code = /^```/ ? "" : code $0 "\n" }
 ' "$package/README.md"
+sed 's|^import itc|import clocks/itc|' "$package/slow/every_call.stet" > programs/every_call.stet
 
 export STET_CACHE="$work/cache"
 stet new blank tool empty > /dev/null
