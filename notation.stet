@@ -137,9 +137,25 @@ pub fn read_tree<T: Leaf>(edit input: Scanner) -> Packed<T> fails ParseError {
       if open.size == max_levels { fail too_deep(input) }
       out.add_branch()
       open.push(:left)
+
+      // This step, and the one for a leaf, spare each app a long search.
+      prove every written: Tree<T> {
+        if written.depth() <= max_levels and after_tree(old input.rest, written) is some(rest) {
+          after_draft(input.rest, out.draft, written) == rest
+        }
+      }
     } else {
       value = T.read(edit input)
       if open.is_empty() { return Packed.flat(value) }  // This needs no allocation.
+
+      // The leaf that was read is the one that belongs in the gap.
+      prove every written: Tree<T> {
+        if written.depth() <= max_levels and after_tree(old input.rest, written) is some(rest) {
+          part_for(out.draft.path(), written) == :flat(value)
+            and after_gap(input.rest, out.draft.path(), written) == rest
+        }
+      }
+
       proof nesting.filling_fits(out.draft.path(), :flat(value), max_levels)
       read_ending<T>(edit input, edit open, proof_only(out.draft.path()), proof_only(:flat(value)))
       out.add_leaf(value)

@@ -75,8 +75,21 @@ pub spec fn simplified(portion: Portion, history: History) -> History {
   by_halves(history)
   left = simplified(owned.left, history.left())
   right = simplified(owned.right, history.right())
-  leaves_a_point(owned.left)
-  leaves_a_point(owned.right)
+
+  // This spares each app a long search.
+  prove every other: History {
+    if only_raises(portion, history, other) {
+      if other is :flat(count) {
+        can_reach(owned.left, left, count) and can_reach(owned.right, right, count)
+      } else {
+        1 + left.size() + right.size() <= other.size()
+      }
+    }
+  } by {
+    has_one_level(owned.left, history.left(), left, other.left())
+    has_one_level(owned.right, history.right(), right, other.right())
+  }
+
   match (left, right) {
     (:flat(low), :flat(high)) if low < high and owned.left is :flat(true) => right
     (:flat(high), :flat(low)) if low < high and owned.right is :flat(true) => left
@@ -173,6 +186,20 @@ proof fn raises_by_halves(portion: Portion, before: History, after: History) {
   }
 
   by_halves(after)
+}
+
+// Whether the history is flat at the count, or is flat and can all be raised to it.
+spec fn can_reach(portion: Portion, history: History, count: Count) -> Bool {
+  history is :flat(level) and (level == count or (level < count and portion is :flat(true)))
+}
+
+// Unless all of it is owned, a history can only be made flat at the count of a point that isn't.
+proof fn has_one_level(portion: Portion, before: History, low: History, high: History) {
+  claim if only_raises(portion, before, low) and only_raises(portion, before, high) {
+    if low is :flat(_) and high is :flat(_) { low == high or portion is :flat(true) }
+  }
+
+  leaves_a_point(portion)
 }
 
 proof fn nothing_is_raised(portion: Portion, before: History, after: History) {

@@ -74,13 +74,45 @@ pub proof fn painting_divides(portion: Portion, at: Int, end: Int) {
       and portion.size() == portion.depth()
   }
 
-  if portion is :split(halves) {
-    right_at = at + 1 + halves.left.node_count()
-    painting_divides(halves.left, at + 1, end)
-    painting_divides(halves.right, right_at, end)
-    painting_copies(halves.left, at + 1, 0, right_at)
-    painting_copies(halves.right, right_at, right_at, end)
-    painting_misses(halves.left, at + 1, right_at, end, (true, true), false)
-    painting_misses(halves.right, right_at, 0, right_at, (true, true), false)
+  // Each app proves this again, and one induction over both cases is too long a search there.
+  if cut_of(portion, at) is some(cut) {
+    painting_parts_pieces(portion, at, cut, end)
+  } else {
+    painting_halves_a_piece(portion, at, end)
+  }
+}
+
+proof fn painting_parts_pieces(portion: Portion, at: Int, cut: Int, end: Int) {
+  require at >= 0 and at + portion.node_count() <= end, cut_of(portion, at) == cut
+
+  claim divided(portion).0 == painting(portion, at, 0, cut, (true, true), false)
+  claim divided(portion).1 == painting(portion, at, cut, end, (true, true), false)
+
+  :split(halves) = portion else return
+  right_at = at + 1 + halves.left.node_count()
+  if halves.left is :flat(false) {
+    painting_parts_pieces(halves.right, right_at, cut, end)
+  } else if halves.right is :flat(false) {
+    painting_parts_pieces(halves.left, at + 1, cut, end)
+  } else {
+    painting_copies(halves.left, at + 1, 0, cut)
+    painting_copies(halves.right, cut, cut, end)
+    painting_misses(halves.left, at + 1, cut, end, (true, true), false)
+    painting_misses(halves.right, cut, 0, cut, (true, true), false)
+  }
+}
+
+proof fn painting_halves_a_piece(portion: Portion, at: Int, end: Int) {
+  require at >= 0 and at + portion.node_count() <= end, pieces(portion) <= 1
+
+  claim divided(portion).0 == painting(portion, at, 0, end, (true, false), false)
+  claim divided(portion).1 == painting(portion, at, 0, end, (false, true), false)
+  claim portion.size() == portion.depth()
+
+  :split(halves) = portion else return
+  if halves.left is :flat(false) {
+    painting_halves_a_piece(halves.right, at + 1 + halves.left.node_count(), end)
+  } else {
+    painting_halves_a_piece(halves.left, at + 1, end)
   }
 }

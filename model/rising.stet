@@ -77,6 +77,18 @@ pub proof fn settles_by_halves(
 
   prove settled(:right(left, path), halfway.owned_lefts, right, portion.right() is :flat(true))
     == settled(path, owned_lefts, simplified(portion, history), false)
+
+  // Each app proves this again, and its search is too long unless the halves are added in turn.
+  prove Rising { draft: :gap(:left(path)), owned_lefts }.completed(
+    owned.entered(),
+    counts.entered(),
+  )
+    == halfway.completed(
+      :more(portion.right(), owned.rest()),
+      :more(history.right(), counts.rest()),
+    )
+    == settled(path, owned_lefts, simplified(portion, history), false)
+      .completed(owned.rest(), counts.rest())
 }
 
 pub proof fn highest_is_a_leaf(history: History) {

@@ -22,10 +22,12 @@ stet new blank tool empty > /dev/null
 # Runs two of stet's commands on a new app with an empty cache, and again after an edit.
 ship() (
   echo "== $1: $2, then $3"
-  rm -rf app "$STET_CACHE"
+  rm -rf app
   cp -R blank app
   cd app
   cp "../$1" src/main.stet
+  if [ "$1" = programs/every_call.stet ]; then stet accept; fi  # It has saved types.
+  rm -rf "$STET_CACHE"
   stet $2
   stet $3
   awk '{ print } /^fn main\(/ { print "  Console.print(\"edited\")" }' "../$1" > src/main.stet
