@@ -79,6 +79,26 @@ pub fn every_replica_call_ends(edit replica: Replica<Int>, call: ReplicaCall) {
   }
 }
 
+// A value only goes when its replica makes a change or hears of a new one. This holds whatever the
+// call is given, even something false, or from an old copy or another seed.
+pub fn only_news_removes_values(edit replica: Replica<Int>, call: ReplicaCall) {
+  spec before = old replica
+
+  proved require replica.is_valid() and call is not :seed
+
+  claim if replica.version().is_within(before.version()) {
+    every key: Text {
+      every version: Version {
+        if value_at(before.contents(), key, version) is some(value) {
+          value_at(replica.contents(), key, version) == value
+        }
+      }
+    }
+  }
+
+  every_replica_call_ends(edit replica, call)
+}
+
 // An update does what the whole snapshot would have, unless it lacks one of the values that the
 // snapshot would have brought. This holds even of old copies, and of replicas from different seeds.
 pub fn merge_update_from(edit receiver: Replica<Int>, maker: Replica<Int>, since: Version) {
