@@ -1,7 +1,7 @@
 # Notes
 
 ## Open questions
-- Should every update be accepted? The ticket "Send only what's new" says that merging one brings a device up to date. But if an earlier update was lost or is late, the next one can leave out a value that the device has never heard of. Taking it would lose that value everywhere, against rule 13, so it's refused (rule 20). An app has to answer that by asking for another.
+None.
 
 ## Rules that must always hold
 1. Two stamps from a fork never own the same part of the line, and each owns something.
@@ -16,15 +16,18 @@
 10. Among devices that share one seed and reuse no stamp, no version is ever refused, however late or repeated it is.
 11. No text and no stamp makes a call panic for its depth, and every call gives the same answer natively, as JavaScript and as Wasm.
 12. A call on a stamp or a version takes time at most in proportion to the size of its trees.
-13. Among replicas that share one seed, with none reused, each holds a value exactly when it has heard of its write and of no change that removed it. So those with equal versions read alike, in the same order. None refuses a snapshot, or an update since a version that it has or once had.
+13. Among replicas that share one seed, with none reused, each holds a value exactly when it has heard of its write and of no change that removed it. So those with equal versions read alike, in the same order. None refuses a snapshot, or an update since a version that it has or once had, and none ever fails with `Diverged`.
 14. A write is one event, and so is a deletion that removes something. Each removes all that the replica holds under its key, or else just the values that it names. Nothing else is an event.
-15. A replica's fork, change, merge of a snapshot or join is refused exactly when its stamp's fork, event, `observe` or join would be. A call that fails changes nothing, and no input makes one panic, on any target.
+15. A replica's fork, change, merge of a snapshot or join is refused exactly when its stamp's fork, event, `observe` or join would be, or else by rule 22. A call that fails changes nothing, and no input makes one panic, on any target.
 16. Every key has a value, no two of a key's values have the same version, and each value's version is before or equal to the whole's. In an update, that includes the values that it leaves out. Reading refuses a replica, snapshot or update that breaks this, and any other reads back exactly.
 17. A replica never hands out its stamp, and a removed value or key leaves no marker.
 18. Reading or changing one key doesn't walk or copy the others. For trees of a given size, a merge's time grows in proportion to the number of values, even if they're all under one key.
 19. An update carries no value whose version is before or equal to the one that it was made since, and carries all the others. Making one never fails, and changes nothing.
-20. Merging an update does exactly what merging the whole snapshot would have, including a refusal with `VersionAhead`. The one exception is that it fails with `MissingValues`, and changes nothing, if the snapshot would have brought a value that the update leaves out.
+20. Merging an update does exactly what merging the whole snapshot would have, including a refusal with `VersionAhead` or `Diverged`. The one exception is that it fails with `MissingValues`, and changes nothing, if the snapshot would have brought a value that the update leaves out.
 21. Making or merging an update takes about as long as it does for the whole snapshot, or less. Making one has to read each value's own version, which a snapshot doesn't, but it walks the given version only once.
+22. A snapshot, update or joined replica whose version is before or equal to the receiver's never removes a value. One that would is refused with `Diverged`, unless another refusal applies, and nothing changes.
+23. All that an earlier version of the package saved still reads back.
+24. An app that adds the package passes `stet prove --thorough` and `stet release`, in either order, with an empty cache.
 
 ## Other rules
 - The stamp that's forked keeps the left part of its portion, and the new one gets the right.

@@ -44,11 +44,11 @@ demo/main.stet is a longer example, in which three devices sync some lists and r
 | `replica.write_over(key, value, versions)` | The same, but replaces only the key's values that have those versions. A version that matches none is ignored. |
 | `replica.delete(key)`, `replica.delete_only(key, versions)` | Remove all the key's values, or just those, and leave no marker. One that removes nothing isn't an event. |
 | `replica.snapshot()` | Returns a `Snapshot`: the replica's version and values, without its stamp. It can be copied and sent to anyone. |
-| `replica.merge(snapshot)` | Hears of all that the snapshot's maker had, including removals. It fails with `VersionAhead` if this replica is an old copy or the snapshot is false, where it can tell. |
+| `replica.merge(snapshot)` | Hears of all that the snapshot's maker had, including removals. It fails with `VersionAhead` if this replica is an old copy or the snapshot is false, where it can tell. It fails with [`Diverged`](#two-seeds-old-copies-and-false-snapshots) if the snapshot has no news and yet would remove a value. |
 | `replica.update_since(version)` | Returns an `Update`, which is like a snapshot but leaves out each value whose version is before or equal to the given one. Any version will do. |
-| `replica.merge_update(update)` | Does what merging the whole snapshot would have, including failing with `VersionAhead`. It fails with `MissingValues` if the update leaves out a value that this replica hasn't heard of. |
+| `replica.merge_update(update)` | Does what merging the whole snapshot would have, including failing with `VersionAhead` or `Diverged`. It fails with `MissingValues` if the update leaves out a value that this replica hasn't heard of. |
 | `replica.fork()` | Returns a replica for a new device, with the same values. |
-| `replica.join(other)` | Takes over the other's portion of the clock, and merges its values. It fails with `Overlap` if their portions overlap, as a copy's does. |
+| `replica.join(other)` | Takes over the other's portion of the clock, and merges its values. It fails with `Overlap` if their portions overlap, as a copy's does, and otherwise with `Diverged` where a merge would. |
 | `replica.version()`, `snapshot.version()`, `update.version()` | Return the `Version` of all that it has heard of. |
 
 Replicas, snapshots and updates can be fields of a `Json` or `Bytes` type whenever their values can. Reading refuses a key with no value, two values of one key with the same version, and a value whose version isn't before or equal to the whole's. A saved replica has its stamp in it, so send one only to set up or retire a device.
@@ -99,8 +99,15 @@ Values that were written unaware of each other stay side by side, even equal one
 
 Name versions in the same way whenever a merge can happen between reading a value and changing it, as when someone is editing. A plain `write` or `delete` would also remove whatever arrived meanwhile.
 
-### Old copies and false snapshots
-An old copy, such as a restored backup, gives out versions that its original has already used. It refuses a snapshot that shows this, with `VersionAhead`, until its own changes have caught up. There's no recovery, but it can still be read. Stop changing it, don't send its snapshots and don't join it. Get a new fork from a healthy device, and carry the values over as new writes that replace nothing:
+### Two seeds, old copies and false snapshots
+An old copy, such as a restored backup, gives out versions that its original has already used. It refuses a snapshot that shows this, with `VersionAhead`, until its own changes have caught up. Starting an app on two devices before pairing them makes two seeds, which also use the same versions for different changes.
+
+A snapshot whose version is before or equal to its receiver's has no news, so it may not remove a value. If it would, the merge fails with `Diverged`, and nothing changes. The failure doesn't say which side is at fault, and trying again won't help. To keep both devices' values:
+- **If they were seeded separately,** choose one seed to keep. Replace every replica that came from the other, as below, and drop any of their messages that are still on the way.
+- **If one is an old copy,** replace that one, and any that were forked from it since.
+- **If neither can be so,** the snapshot is false or damaged. Drop it.
+
+A replica that has to be replaced can still be read. Stop changing it or merging into it, don't send its snapshots and don't join it. Get a new fork from a healthy device, and carry the values over as new writes that replace nothing:
 
 ```stet
 var fresh = healthy.fork()
@@ -114,9 +121,12 @@ for key in old_copy.keys() {
 
 Compare the values, since their versions can't be trusted. This also brings back any that others have replaced or deleted since the backup, and doesn't carry the old copy's deletions. So have someone look over the result, and then throw the old copy away.
 
-All that this section says of snapshots goes for updates too. A merge believes a snapshot, and takes any value that it has heard of and lacks as removed. **So a bad one loses data without any error,** and the loss spreads to every device that syncs with its receiver.
-- **An old copy's snapshot isn't refused by other devices.** Its new writes can pass for ones that were already removed, and it can remove the values that its original wrote after the backup. Devices with equal versions may then read differently.
-- **A false snapshot can remove every value, or plant its own.** It can also claim counts in another device's portion. That device then refuses the snapshots of everyone who took it, and the others can take its next writes for ones that were removed. Nothing here checks who sent a snapshot, or that it's undamaged, so do that before you merge it.
+### What goes unnoticed
+All that's said of snapshots here and above goes for updates too, and a join merges in the same way. A merge believes a snapshot that has any news, and takes any value that it has heard of and lacks as removed. **So a bad one can still lose data without any error,** and the loss spreads to every device that syncs with its receiver.
+- **Another seed's snapshot is accepted if it has news, and none is in the receiver's portion,** which can happen once the receiver has forked. It can remove the receiver's values. To rule that out, save a random id with each seed, and compare ids before you merge.
+- **A snapshot with no news is accepted if it would remove nothing,** even from another seed or an old copy. Its own values then pass for removed, and never arrive, so a join loses them for good. Where both sides have a value under the same key and version, each keeps its own.
+- **An old copy's snapshot isn't refused by other devices once it has news.** Its new writes can pass for ones that were already removed, and it can remove the values that its original wrote after the backup. Devices with equal versions may then read differently.
+- **A false snapshot that claims some news can remove every value, or plant its own.** It can also claim counts in another device's portion. That device then refuses the snapshots of everyone who took it, and the others can take its next writes for ones that were removed. Nothing here checks who sent a snapshot, or that it's undamaged, so do that before you merge it.
 
 ## Stamps
 Each device keeps a stamp, which owns a portion of a line and has event counts for all of it. Stamps fork and join as replicas do, and shrink again as devices rejoin.
@@ -211,9 +221,11 @@ These hold among any number of devices that follow "Using it safely", even if me
 These hold for all replicas, snapshots and updates.
 - A write or a deletion removes all of its key's values, or just those that it names, and no others. A write adds its own under the replica's new version. Each is exactly one event, except that a deletion that removes nothing changes nothing.
 - A fork or a snapshot has the same values as the replica that made it.
-- Forking, writing, deleting, merging a snapshot and joining are refused exactly when a bare stamp would refuse that fork, event, `observe` or join. Then nothing changes.
+- Forking, writing, deleting, merging a snapshot and joining are refused exactly when a bare stamp would refuse that fork, event, `observe` or join, or else with `Diverged`. Then nothing changes.
+- A merge or a join that nothing else refuses fails with `Diverged` exactly when the other side has no news, and yet has heard of one of the receiver's values and lacks it.
+- No call removes or alters a value unless it makes the replica's version later, whatever it's given.
 - An update has its maker's version, and carries exactly the values whose versions aren't before or equal to the given one.
-- Merging an update fails with `VersionAhead` exactly when merging the whole snapshot would. Otherwise it fails with `MissingValues` exactly when it leaves out a value that the receiver hasn't heard of. A failure changes nothing.
+- Merging an update fails with `VersionAhead` or `Diverged` exactly when merging the whole snapshot would. Otherwise it fails with `MissingValues` exactly when it leaves out a value that the receiver hasn't heard of. A failure changes nothing.
 - An update that's accepted has the same effect as the whole snapshot. Merging it again succeeds, and changes nothing.
 - `get` returns each of the key's values once, in an order that depends only on their versions. `keys` and `conflicts` list just the right keys, in byte order.
 - No key is ever without a value, and no value's version is beyond the whole's, even after reading or merging something false.
@@ -238,7 +250,7 @@ These hold among any number of replicas that follow "Using it safely", even if s
 ## What's only tested
 - That malformed text, or a record that's cut short, is refused, where and why, and that text with spaces or alike halves is accepted and tidied. The proofs only say what becomes of text that this package wrote.
 - That the forked stamp keeps the left part, and which counts an event raises, and how far within that bound, when several choices are equally small.
-- That a replica, a snapshot or an update reads back from end to end, with values of several types, that a value's version is refused if it's there twice, and the harm that an old copy or a false snapshot does (tests/saving.tests, tests/harm.tests).
+- That a replica, a snapshot or an update reads back from end to end, with values of several types, that a value's version is refused if it's there twice, and the harm that two seeds, an old copy or a false snapshot can do (tests/saving.tests, tests/harm.tests).
 - That the values that an update leaves out aren't in its JSON, and that one new note among 1,000 takes under a tenth of the snapshot's JSON or bytes (tests/updates.tests).
 - That the answers are the same as JavaScript and as Wasm, and that JSON and bytes never panic on the deepest trees. The gate runs every test in Node in both forms (test/js.sh, test/wasm.sh). No browser was tried.
 

@@ -87,6 +87,7 @@ VersionAhead is Shown {
 }
 
 pub type CountExhausted = event.CountExhausted
+pub type Diverged = records.Diverged
 pub type MissingValues = replica.MissingValues
 pub type ParseError = scan.ParseError
 

@@ -5,9 +5,11 @@ part proved_replicas
 
 import bytes { Bytes }
 import json { Json }
-import ./itc { MissingValues, Order, Replica, Snapshot, Stamp, Update, Version, VersionAhead }
+import ./itc {
+  Diverged, MissingValues, Order, Replica, Snapshot, Stamp, Update, Version, VersionAhead,
+}
 import ./line { Point }
-import ./records { Records, Versioned, is_merge, is_reading, value_at }
+import ./records { Records, Versioned, is_diverged, is_merge, is_reading, value_at }
 import ./replica as replicas {
   SavedReplica, SavedSnapshot, SavedUpdate, after_event, after_fork, after_joining, after_observing,
   is_change,

@@ -118,7 +118,13 @@ pub fn merge_update_from(edit receiver: Replica<Int>, maker: Replica<Int>, since
   claim if fails { identical(receiver, before) }
   claim if before.is_valid() and maker.is_valid() { receiver.is_valid() }
 
-  // This is what `merge` claims of the maker's snapshot.
+  // These are what `merge` claims of the maker's snapshot.
+  claim if maker.is_valid() {
+    (fails Diverged)
+      == (observed is not none
+        and is_diverged(before.contents(), before.version(), maker.contents(), maker.version()))
+  }
+
   claim if succeeds {
     observed == receiver.clock()
       and is_merge(
@@ -256,6 +262,7 @@ pub fn Fleet.receive(edit self, who: Size, which: Size) {
   claim succeeds
 
   spec earlier = self
+  proof snapshots_never_diverge(self, who, which)
   @network.receive(who, which)
   @replicas[who].merge(@snapshots[which])
   proof versions_tell_what_was_heard(earlier)
@@ -285,10 +292,12 @@ pub fn Fleet.receive_update(
   proved require identical(maker.snapshot(), @snapshots[which])
 
   claim never (fails VersionAhead)
+  claim never (fails Diverged)
   claim if since.is_within(old @replicas[who].version()) { succeeds }
 
   var network = copy @network, receiver = copy @replicas[who]
   network.receive(who, which)
+  proof snapshots_never_diverge(self, who, which)
   merge_update_from(edit receiver, maker, since)
   proof versions_tell_what_was_heard(self)
   proof merging_holds_just(
@@ -315,8 +324,17 @@ pub fn Fleet.retire(edit self, who: Size, heir: Size) {
   spec earlier = self
   @network.retire(who, heir)
   var joined = copy @replicas[heir]
-  joined.join(@replicas[who])
   proof versions_tell_what_was_heard(earlier)
+  proof old_news_removes_nothing(
+    @replicas[heir].contents(),
+    @replicas[heir].version(),
+    earlier.network.participants[heir].heard,
+    @replicas[who].contents(),
+    @replicas[who].version(),
+    earlier.network.participants[who].heard,
+    @edits,
+  )
+  joined.join(@replicas[who])
   proof merging_holds_just(
     joined.contents(),
     @network.participants[if heir == @network.participants.size { who } else { heir }].heard,
@@ -536,6 +554,56 @@ proof fn removals_follow_writes(version: Version, heard: Set<Int>, edits: [Edit]
       if heard_removal(heard, edits, key, written) { written.is_within(version) }
     }
   }
+}
+
+// If they had heard of a value's removal, then so would we have.
+proof fn old_news_removes_nothing(
+  ours: Records<Int>,
+  our_version: Version,
+  we_heard: Set<Int>,
+  theirs: Records<Int>,
+  their_version: Version,
+  they_heard: Set<Int>,
+  edits: [Edit],
+) {
+  require holds_just(ours, we_heard, edits), tells(our_version, we_heard, edits)
+  require holds_just(theirs, they_heard, edits), tells(their_version, they_heard, edits)
+
+  claim not is_diverged(ours, our_version, theirs, their_version)
+
+  if not their_version.is_within(our_version) { return }
+  prove every key: Text {
+    every version: Version {
+      if value_at(ours, key, version) is some(value) and version.is_within(their_version) {
+        value_at(theirs, key, version) == value
+      }
+    }
+  } by {
+    prove if value_at(ours, key, version) is some(value) and version.is_within(their_version) {
+      is_live(we_heard, edits, key, version, value)
+        and is_live(they_heard, edits, key, version, value)
+    }
+  }
+}
+
+proof fn snapshots_never_diverge(fleet: Fleet, who: Size, which: Size) {
+  require who < fleet.replicas.size, which < fleet.snapshots.size
+
+  spec ours = fleet.replicas[who]
+  spec theirs = fleet.snapshots[which]
+
+  claim not is_diverged(ours.contents(), ours.version(), theirs.contents(), theirs.version())
+
+  versions_tell_what_was_heard(fleet)
+  old_news_removes_nothing(
+    ours.contents(),
+    ours.version(),
+    fleet.network.participants[who].heard,
+    theirs.contents(),
+    theirs.version(),
+    fleet.network.messages[which].heard,
+    fleet.edits,
+  )
 }
 
 proof fn merging_holds_just(

@@ -18,6 +18,17 @@ pub data Held<V: Owned> { value: V }
 // One of a key's values. Its version names it, in a change that removes it.
 pub data Versioned<V: Owned> { value: V, version: Version }
 
+// A snapshot, an update or a joined replica has no news, and yet would remove a value. Every
+// removal is an event, so the two sides must mean different events by the same version.
+pub data Diverged {}
+
+Diverged is Shown {
+  fn text(self) -> Text {
+    "the other side has no news but would remove a value, so the devices were probably seeded "
+      + "separately, or one is an old copy such as a restored backup, or the message is false"
+  }
+}
+
 // The claims are written in terms of this.
 pub spec fn value_at<V: Owned>(records: Records<V>, key: Str, version: Version) -> V? {
   if records.get(key) is some(held) and held.get(version) is some(each) { each.value } else { none }
@@ -190,13 +201,16 @@ pub fn merge<V: Owned + Copy>(
   our_version: Version,
   theirs: Records<V>,
   their_version: Version,
-) {
-  claim is_merge(ours, old ours, our_version, theirs, their_version) and has_no_empty_key(ours)
+) fails Diverged {
+  claim fails == is_diverged(old ours, our_version, theirs, their_version)
+  claim if fails { identical(ours, old ours) }
+  claim if succeeds { is_merge(ours, old ours, our_version, theirs, their_version) }
+  claim if has_no_empty_key(old ours) { has_no_empty_key(ours) }
 
-  drop_removed(edit ours, theirs, their_version)
+  drop_removed(edit ours, our_version, theirs, their_version)
   spec kept = ours
   for key, held in theirs {
-    invariant has_no_empty_key(ours)
+    invariant if has_no_empty_key(old ours) { has_no_empty_key(ours) }
     invariant every k: Text {
       every v: Version {
         identical(
@@ -235,14 +249,19 @@ pub fn merge_abridged<V: Owned + Copy>(
   our_version: Version,
   theirs: Abridged<V>,
   their_version: Version,
-) {
-  claim is_abridged_merge(ours, old ours, our_version, theirs, their_version)
-  claim has_no_empty_key(ours)
+) fails Diverged {
+  claim fails == is_diverged(old ours, our_version, theirs, their_version)
+  claim if fails { identical(ours, old ours) }
+  claim if succeeds {
+    is_abridged_merge(ours, old ours, our_version, theirs, their_version)
+  }
 
-  drop_removed(edit ours, theirs, their_version)
+  claim if has_no_empty_key(old ours) { has_no_empty_key(ours) }
+
+  drop_removed(edit ours, our_version, theirs, their_version)
   spec kept = ours
   for key, held in theirs {
-    invariant has_no_empty_key(ours)
+    invariant if has_no_empty_key(old ours) { has_no_empty_key(ours) }
     invariant every k: Text {
       every v: Version {
         identical(
@@ -260,7 +279,7 @@ pub fn merge_abridged<V: Owned + Copy>(
 
     spec before = ours
     for version, entry in held {
-      invariant has_no_empty_key(ours)
+      invariant if has_no_empty_key(old ours) { has_no_empty_key(ours) }
       invariant every k: Text {
         every v: Version {
           identical(
@@ -284,13 +303,17 @@ pub fn merge_abridged<V: Owned + Copy>(
   }
 }
 
+// Drops what they have heard of and lack. Only a side that has some news can know of a removal.
 fn drop_removed<V: Owned, T: Owned>(
   edit ours: Records<V>,
+  our_version: Version,
   theirs: Entries<T>,
   their_version: Version,
-) {
-  claim has_no_empty_key(ours)
-  claim every k: Text {
+) fails Diverged {
+  claim fails == is_diverged(old ours, our_version, theirs, their_version)
+  claim if fails { identical(ours, old ours) }
+  claim if has_no_empty_key(old ours) { has_no_empty_key(ours) }
+  claim fails or every k: Text {
     every v: Version {
       identical(
         value_at(ours, k, v),
@@ -301,6 +324,14 @@ fn drop_removed<V: Owned, T: Owned>(
         },
       )
     }
+  }
+
+  if their_version.is_within(our_version) {
+    keeps_all = ours.all(
+      (key, held) => held.all((version, _) => is_spared(key, version, theirs, their_version))
+    )
+    if not keeps_all { fail Diverged {} }
+    return
   }
 
   for key, edit held in ours {
@@ -318,10 +349,19 @@ fn drop_removed<V: Owned, T: Owned>(
       }
     }
 
-    held.retain((version, _) => holds(theirs, key, version) or not version.is_within(their_version))
+    held.retain((version, _) => is_spared(key, version, theirs, their_version))
   }
 
   ours.retain((_, held) => not held.is_empty())
+}
+
+fn is_spared<T: Owned>(
+  key: Str,
+  version: Version,
+  theirs: Entries<T>,
+  their_version: Version,
+) -> Bool {
+  holds(theirs, key, version) or not version.is_within(their_version)
 }
 
 fn add_unheard<V: Owned + Copy>(
@@ -362,6 +402,22 @@ fn add_unheard<V: Owned + Copy>(
     }
 
     if not version.is_within(our_version) { add(edit ours, key, version, each.value) }
+  }
+}
+
+// Whether they have no news, and yet have heard of one of our values and lack it.
+pub spec fn is_diverged<V: Owned, T: Owned>(
+  ours: Records<V>,
+  our_version: Version,
+  theirs: Entries<T>,
+  their_version: Version,
+) -> Bool {
+  their_version.is_within(our_version) and any key: Text {
+    any version: Version {
+      has_entry(ours, key, version)
+        and version.is_within(their_version)
+        and not has_entry(theirs, key, version)
+    }
   }
 }
 

@@ -6,7 +6,8 @@ import bytes { Bytes }
 import json { Json }
 import ./itc { CountExhausted, Overlap, Stamp, TooSmallToFork, Version, VersionAhead }
 import ./records {
-  Abridged, Records, Versioned, is_abridged_merge, is_abridgment, is_merge, value_at,
+  Abridged, Diverged, Records, Versioned, is_abridged_merge, is_abridgment, is_diverged, is_merge,
+  value_at,
 }
 
 // A copy of a replica has the same stamp, so only one of the copies may go on being used.
@@ -230,17 +231,31 @@ pub fn Replica.snapshot<V: Owned + Copy>(self) -> Snapshot<V> {
 pub fn Snapshot.version(self) -> Version { @version }
 
 // Hears of all that the snapshot's maker had, including what it removed. This isn't an event.
-pub fn Replica.merge<V: Owned + Copy>(edit self, snapshot: Snapshot<V>) fails VersionAhead {
-  claim after_observing(old @stamp, snapshot.version) == if succeeds { @stamp } else { none }
+pub fn Replica.merge<V: Owned + Copy>(edit self, snapshot: Snapshot<V>)
+    fails VersionAhead | Diverged {
+  spec observed = after_observing(old @stamp, snapshot.version)
+
+  claim (fails VersionAhead) == (observed is none)
+  claim (fails Diverged)
+    == (observed is not none
+      and is_diverged(old @records, (old @stamp).version(), snapshot.records, snapshot.version))
   claim if fails { identical(self, old self) }
   claim if (old self).is_valid() and snapshot.is_valid() { @is_valid() }
   claim if succeeds {
-    is_merge(@records, old @records, (old @stamp).version(), snapshot.records, snapshot.version)
+    observed == @stamp
+      and is_merge(
+        @records,
+        old @records,
+        (old @stamp).version(),
+        snapshot.records,
+        snapshot.version,
+      )
   }
 
-  earlier = @stamp.version()
-  @stamp.observe(snapshot.version)
-  records.merge(edit @records, earlier, snapshot.records, snapshot.version)
+  var stamp = copy @stamp
+  stamp.observe(snapshot.version)
+  records.merge(edit @records, @stamp.version(), snapshot.records, snapshot.version)
+  @stamp = stamp
 }
 
 // Like `snapshot`, but leaves out each value whose version is before or equal to the given one.
@@ -257,12 +272,16 @@ pub fn Update.version(self) -> Version { @version }
 // Does what merging the whole snapshot would have, unless that would have brought a value that the
 // update leaves out. An update since this replica's own version never leaves one out.
 pub fn Replica.merge_update<V: Owned + Copy>(edit self, update: Update<V>)
-    fails VersionAhead | MissingValues {
+    fails VersionAhead | MissingValues | Diverged {
   spec observed = after_observing(old @stamp, update.version)
 
   claim (fails VersionAhead) == (observed is none)
   claim (fails MissingValues)
     == (observed is not none and records.leaves_out_news(update.records, (old @stamp).version()))
+  claim (fails Diverged)
+    == (observed is not none
+      and not records.leaves_out_news(update.records, (old @stamp).version())
+      and is_diverged(old @records, (old @stamp).version(), update.records, update.version))
   claim if fails { identical(self, old self) }
   claim if (old self).is_valid() and update.is_valid() { @is_valid() }
   claim if succeeds {
@@ -284,23 +303,36 @@ pub fn Replica.merge_update<V: Owned + Copy>(edit self, update: Update<V>)
   earlier = @stamp.version()
   if records.leaves_out_news(update.records, earlier) { fail MissingValues {} }
 
-  @stamp = stamp
   records.merge_abridged(edit @records, earlier, update.records, update.version)
+  @stamp = stamp
 }
 
 // Takes over the other replica's portion, and merges its values. That retires the other replica,
 // which mustn't be used again.
-pub fn Replica.join<V: Owned + Copy>(edit self, other: Replica<V>) fails Overlap {
-  claim after_joining(old @stamp, other.stamp) == if succeeds { @stamp } else { none }
+pub fn Replica.join<V: Owned + Copy>(edit self, other: Replica<V>) fails Overlap | Diverged {
+  spec joined = after_joining(old @stamp, other.stamp)
+
+  claim (fails Overlap) == (joined is none)
+  claim (fails Diverged)
+    == (joined is not none
+      and is_diverged(old @records, (old @stamp).version(), other.records, other.stamp.version()))
   claim if fails { identical(self, old self) }
   claim if (old self).is_valid() and other.is_valid() { @is_valid() }
   claim if succeeds {
-    is_merge(@records, old @records, (old @stamp).version(), other.records, other.stamp.version())
+    joined == @stamp
+      and is_merge(
+        @records,
+        old @records,
+        (old @stamp).version(),
+        other.records,
+        other.stamp.version(),
+      )
   }
 
-  earlier = @stamp.version()
-  @stamp.join(other.stamp)
-  records.merge(edit @records, earlier, other.records, other.version())
+  var stamp = copy @stamp
+  stamp.join(other.stamp)
+  records.merge(edit @records, @stamp.version(), other.records, other.version())
+  @stamp = stamp
 }
 
 // Claims are written in terms of these.

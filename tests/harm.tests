@@ -1,7 +1,8 @@
 // What README.md warns of, and the way out that it gives.
 
-import itc { Replica, Snapshot, Stamp, Update, VersionAhead }
+import itc { Diverged, Replica, Snapshot, Stamp, Update, VersionAhead }
 import json
+import ./diverged { seeded_twice }
 import ./syncing { exchange, laptop_and_phone, shown }
 
 test "with bare stamps, hearing of a later change makes an unseen one pass for old news" {
@@ -30,18 +31,23 @@ test "with replicas, the same changes are a conflict, or else the phone had the 
   }
 }
 
-test "a false snapshot can remove every value, and the loss spreads" {
+test "a false snapshot that claims some news can remove every value, and the loss spreads" {
   var (laptop, phone) = laptop_and_phone()
-  phone.merge(json.decode<Snapshot<Text>>(`{"version":"1","records":{}}`))
-  expect shown(phone) == "1:" and shown(laptop) == "1: title=a@1"
-  laptop.merge(phone.snapshot())
-  expect shown(laptop) == "1:"
+  var tablet = phone.fork()
+  expect phone.merge(json.decode<Snapshot<Text>>(`{"version":"1","records":{}}`)) fails Diverged {}
+  phone.merge(json.decode<Snapshot<Text>>(`{"version":"(2,1)","records":{}}`))
+  expect shown(phone) == "(2,1):" and shown(laptop) == "1: title=a@1"
+  tablet.merge(phone.snapshot())
+  expect shown(tablet) == "(2,1):"
 }
 
 test "so can a false update" {
   var (_, phone) = laptop_and_phone()
-  phone.merge_update(json.decode<Update<Text>>(`{"version":"1","records":{}}`))
-  expect shown(phone) == "1:"
+  expect phone.merge_update(
+    json.decode<Update<Text>>(`{"version":"1","records":{}}`)
+  ) fails Diverged {}
+  phone.merge_update(json.decode<Update<Text>>(`{"version":"(2,1)","records":{}}`))
+  expect shown(phone) == "(2,1):"
 }
 
 test "a false snapshot can plant a value, and get its receiver's snapshots refused" {
@@ -62,10 +68,12 @@ fn old_copy_and_phone(key: Str) -> (Replica<Text>, Replica<Text>) {
   (restored, phone)
 }
 
-test "an old copy's snapshot isn't refused, and loses both its own write and the original's" {
+test "once an old copy has news, its snapshot loses both its own write and the original's" {
   var (restored, phone) = old_copy_and_phone("note")
+  expect phone.merge(restored.snapshot()) fails Diverged {}
+  restored.write("more", "m")
   phone.merge(restored.snapshot())
-  expect shown(phone) == "(2,1):"
+  expect shown(phone) == "(3,1): more=m@(3,1)"
 }
 
 test "where an old copy has reused a key's version, each side keeps its own value" {
@@ -74,12 +82,8 @@ test "where an old copy has reused a key's version, each side keeps its own valu
   expect shown(restored) == "(2,1): title=z@(2,1)" and shown(phone) == "(2,1): title=b@(2,1)"
 }
 
-test "an old copy's values are carried to a new fork, and replace nothing there" {
-  var (old_copy, healthy) = old_copy_and_phone("title")
-  old_copy.write("note", "n")
-  old_copy.write("same", "s")
-  healthy.write("same", "s")
-
+// This is README.md's way to replace a replica.
+fn replaced(old_copy: Replica<Text>, edit healthy: Replica<Text>) -> Replica<Text> {
   var fresh = healthy.fork()
   for key in old_copy.keys() {
     for each in old_copy.get(key) {
@@ -88,7 +92,41 @@ test "an old copy's values are carried to a new fork, and replace nothing there"
     }
   }
 
+  fresh
+}
+
+test "an old copy's values are carried to a new fork, and replace nothing there" {
+  var (old_copy, healthy) = old_copy_and_phone("title")
+  old_copy.write("note", "n")
+  old_copy.write("same", "s")
+  healthy.write("same", "s")
+
+  fresh = replaced(old_copy, edit healthy)
   healthy.merge(fresh.snapshot())
   expect healthy.keys().map(key => healthy.get(key).map(each => each.value).sorted().join(" "))
     == ["n", "s", "b z"]
+}
+
+test "replacing one of two seeds keeps the values of both" {
+  var (first, second) = seeded_twice()
+  second.write("a", "rival")
+  second = replaced(second, edit first)
+  exchange(edit first, edit second)
+  expect shown(first) == "(1,3): a=rival@(1,2) a=a@1 b=b@(1,3)" and shown(second) == shown(first)
+}
+
+test "two seeds go unnoticed if one has news outside the other's portion" {
+  var (first, second) = seeded_twice()
+  _ = first.fork()
+  var seconds_fork = second.fork()
+  seconds_fork.write("c", "c")
+  first.merge(seconds_fork.snapshot())
+  expect shown(first) == "(1,2): c=c@(1,2)"
+}
+
+test "or if nothing would be removed, and then the other's values never arrive" {
+  var (first, second) = seeded_twice()
+  first.write("a", "newer")
+  first.merge(second.snapshot())
+  expect shown(first) == "2: a=newer@2"
 }
