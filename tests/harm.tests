@@ -130,3 +130,16 @@ test "or if nothing would be removed, and then the other's values never arrive" 
   first.merge(second.snapshot())
   expect shown(first) == "2: a=newer@2"
 }
+
+test "a join can't tell a repeated retirement from a new fork, whose write is then lost" {
+  var (laptop, phone) = laptop_and_phone()
+  laptop.join(phone)
+  var tablet = laptop.fork()
+  expect tablet == phone
+
+  laptop.join(phone)
+  laptop.write("x", "x")
+  tablet.write("y", "y")
+  exchange(edit laptop, edit tablet)
+  expect shown(laptop) == "2: title=a@1 x=x@2" and shown(tablet) == shown(laptop)
+}
