@@ -28,6 +28,7 @@ None.
 22. A snapshot, update or joined replica whose version is before or equal to the receiver's never removes a value. One that would is refused with `Diverged`, unless another refusal applies, and nothing changes.
 23. All that an earlier version of the package saved still reads back.
 24. An app that adds the package passes `stet prove --thorough` and `stet release`, in either order, with an empty cache.
+25. Handing over a replica in README.md's way loses no write and gives no portion to two devices, even if messages are lost, late or repeated and either side restarts. Devices need no names.
 
 ## Other rules
 - The stamp that's forked keeps the left part of its portion, and the new one gets the right.

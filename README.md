@@ -51,7 +51,7 @@ demo/main.stet is a longer example, in which three devices sync some lists and r
 | `replica.join(other)` | Takes over the other's portion of the clock, and merges its values. It fails with `Overlap` if their portions overlap, as a copy's does, and otherwise with `Diverged` where a merge would. |
 | `replica.version()`, `snapshot.version()`, `update.version()` | Return the `Version` of all that it has heard of. |
 
-Replicas, snapshots and updates can be fields of a `Json` or `Bytes` type whenever their values can. Reading refuses a key with no value, two values of one key with the same version, and a value whose version isn't before or equal to the whole's. A saved replica has its stamp in it, so send one only to set up or retire a device.
+Replicas, snapshots and updates can be fields of a `Json` or `Bytes` type whenever their values can. Reading refuses a key with no value, two values of one key with the same version, and a value whose version isn't before or equal to the whole's. A saved replica has its stamp in it, so send one only to [set up or retire a device](#setting-up-and-retiring-a-device).
 
 The rules under "Using it safely" apply to replicas too. Seed once, use each replica in one place, and save it before its version, a snapshot, an update or a fork leaves the device.
 
@@ -98,6 +98,118 @@ An update still has the key and version of each value that it leaves out, since 
 Values that were written unaware of each other stay side by side, even equal ones, and `conflicts()` lists their keys. `get` them, pick one or combine them, and pass that to `write_over` with the versions that you read, as above. To drop some and keep the rest, use `delete_only`. If two devices both resolve a conflict, their answers are a new one.
 
 Name versions in the same way whenever a merge can happen between reading a value and changing it, as when someone is editing. A plain `write` or `delete` would also remove whatever arrived meanwhile.
+
+### Setting up and retiring a device
+Both send a whole replica, and unlike a snapshot, **a replica must be taken only once. `join` can't always tell that it's a repeat.** Say that the phone retires into the laptop, which then forks a tablet. The tablet's replica can equal the phone's, so if the phone's message arrives again, the laptop joins it without any error. Two devices then own one portion, and their writes delete each other.
+
+So hand over every replica against a ticket that its receiver can use only once. Devices still need no names.
+1. **The receiver** makes a random ticket, and saves it. It sends that to one giver, until it has an answer.
+2. **The giver** puts the ticket in a message with a fork, or with its own replica if it's retiring. It saves that message together with what it has left, and only then sends it, until it's confirmed. A repeated ticket gets the same message, and never a second fork.
+3. **The receiver** takes or joins the replica only if it's still awaiting that ticket, which it crosses off in the same save. Otherwise it just merges the replica's snapshot, which is always safe to repeat. Once that's saved, it confirms.
+4. **The giver** then drops the message, and keeps the ticket. A device can be wiped once it has no replica and no unconfirmed message.
+
+Any of these messages can be lost, late or repeated, and either side can restart at any point.
+
+```stet
+import clocks/itc { Replica }
+import json { Json }
+import uuid
+
+data Handover is Json { ticket: Text, notes: Replica<Text> }
+
+// These have to be saved together, in one file or one transaction.
+data State is Json {
+  notes: Replica<Text>? = none,        // A new or retired device has none.
+  awaited: Set<Text> = Set(),          // This device's unused tickets.
+  answered: Map<Text, Text?> = Map(),  // Others' tickets, each with its message until that arrives.
+}
+
+// The text stands for a file. Each step loads it first and saves it last, so a restart is harmless.
+type Device { file: Text = "\{}" }
+
+fn Device.load(self) -> State { json.decode<State>(@file) }
+
+fn Device.save(edit self, state: State) { @file = json.encode(state) }
+
+data NoReplica {}
+
+fn Device.new_ticket(edit self) -> Text {
+  var state = @load()
+  ticket = "{uuid.v4(Random.bytes(16))}"
+  state.awaited.add(ticket)
+  @save(state)
+  ticket
+}
+
+// Returns the same message each time, or none once it's been confirmed.
+fn Device.give(edit self, ticket: Str, is_retiring: Bool = false) -> Text? {
+  var state = @load()
+  if state.answered.get(ticket) is some(message) { return message }
+  var notes = state.notes.take() else fail NoReplica {}
+  given = if is_retiring { notes } else { notes.fork() }
+  if not is_retiring { state.notes = notes }
+  message = json.encode(Handover { ticket, notes: given })
+  state.answered[ticket] = message
+  @save(state)
+  message
+}
+
+// Returns the ticket, to send back as confirmation.
+fn Device.receive(edit self, message: Str) -> Text {
+  var state = @load()
+  handover = json.decode<Handover>(message)
+  is_awaited = state.awaited.swap_remove(handover.ticket)
+  if edit state.notes is some(notes) {
+    if is_awaited { notes.join(handover.notes) } else { notes.merge(handover.notes.snapshot()) }
+  } else {
+    if not is_awaited { fail NoReplica {} }
+    state.notes = handover.notes
+  }
+
+  @save(state)
+  handover.ticket
+}
+
+fn Device.confirm(edit self, ticket: Str) {
+  var state = @load()
+  if state.answered.has(ticket) { state.answered[ticket] = none }
+  @save(state)
+}
+
+fn Device.write(edit self, key: Str, value: Text) {
+  var state = @load()
+  edit notes = state.notes else fail NoReplica {}
+  notes.write(key, value)
+  @save(state)
+}
+
+// A real app sends the ticket until it's answered, and the message until it's confirmed.
+fn hand_over(edit giver: Device, edit receiver: Device, is_retiring: Bool = false) -> Text {
+  message = giver.give(receiver.new_ticket(), is_retiring) else panic("the ticket is new")
+  giver.confirm(receiver.receive(message))
+  message
+}
+
+fn main() {
+  var laptop = Device {}, phone = Device {}, tablet = Device {}
+  laptop.save(State { notes: Replica.seed() })  // Only the first device does this.
+  laptop.write("title", "Plan")
+  _ = hand_over(edit laptop, edit phone)
+  retirement = hand_over(edit phone, edit laptop, is_retiring: true)
+  setup = hand_over(edit laptop, edit tablet)
+
+  _ = laptop.receive(retirement)  // This arrives again, and changes nothing.
+  laptop.write("x", "Buy bread")
+  tablet.write("y", "Friday")
+  _ = tablet.receive(setup)  // So does this.
+
+  _ = hand_over(edit tablet, edit laptop, is_retiring: true)
+  notes = laptop.load().notes else fail NoReplica {}
+  Console.print("{notes.version()}: {notes.keys().join(", ")}")  // 2: title, x, y
+}
+```
+
+If the receiver is gone for good, send the same message to any device that has a replica. That keeps the values, though the portion is never rejoined. Never put that replica in a message with another ticket, or take it back.
 
 ### Two seeds, old copies and false snapshots
 An old copy, such as a restored backup, gives out versions that its original has already used. It refuses a snapshot that shows this, with `VersionAhead`, until its own changes have caught up. Starting an app on two devices before pairing them makes two seeds, which also use the same versions for different changes.
@@ -171,7 +283,7 @@ A stamp is written as its two trees. `(1,0):(3,(2,0))` owns the left half of the
 
 ## Using it safely
 - **Seed once.** Stamps from different seeds can't be compared meaningfully.
-- **Use each stamp in one place.** Don't go on with a copy of a stamp, one that was joined into another, or one from an old backup. Its changes can pass for old news, and be thrown away. Fork a new one instead. `join` notices an overlap between the two stamps that it's given, and `observe` notices some old copies, but nothing else checks.
+- **Use each stamp in one place.** Don't go on with a copy of a stamp, one that was joined into another, or one from an old backup. Its changes can pass for old news, and be thrown away. Fork a new one instead. A message with a stamp in it is a copy too if it arrives twice, so [hand it over against a ticket](#setting-up-and-retiring-a-device). `join` notices an overlap between the two stamps that it's given, and `observe` notices some old copies, but nothing else checks.
 - **Save a stamp before anything from it leaves the device:** a new version, or a fork. Otherwise a crash brings back an old copy.
 - **Save and send the text whole.** It has no checksum, so `1:12` that's cut short reads as the older `1:1`. A `Json` or `Bytes` record that's cut short is refused, so prefer those.
 - **Check who sent a version or a stamp.** Nothing here does. `observe` believes every count outside the stamp's own portion, and `join` and `recover_from` believe them all.
@@ -251,6 +363,7 @@ These hold among any number of replicas that follow "Using it safely", even if s
 - That malformed text, or a record that's cut short, is refused, where and why, and that text with spaces or alike halves is accepted and tidied. The proofs only say what becomes of text that this package wrote.
 - That the forked stamp keeps the left part, and which counts an event raises, and how far within that bound, when several choices are equally small.
 - That a replica, a snapshot or an update reads back from end to end, with values of several types, that a value's version is refused if it's there twice, and the harm that two seeds, an old copy or a false snapshot can do (tests/saving.tests, tests/harm.tests).
+- That handing over replicas against tickets loses no write, and gives no portion to two devices, even if messages are lost, late or repeated, or a replica reaches the wrong device (demo/handover.tests).
 - That the values that an update leaves out aren't in its JSON, and that one new note among 1,000 takes under a tenth of the snapshot's JSON or bytes (tests/updates.tests).
 - That the answers are the same as JavaScript and as Wasm, and that JSON and bytes never panic on the deepest trees. The gate runs every test in Node in both forms (test/js.sh, test/wasm.sh). No browser was tried.
 
