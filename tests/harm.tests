@@ -143,3 +143,25 @@ test "a join can't tell a repeated retirement from a new fork, whose write is th
   exchange(edit laptop, edit tablet)
   expect shown(laptop) == "2: title=a@1 x=x@2" and shown(tablet) == shown(laptop)
 }
+
+// After its backup, the phone wrote 50 keys, which the laptop has. The tablet wrote one 50 times.
+fn laptop_tablet_and_restored_phone() -> (Replica<Text>, Replica<Text>, Replica<Text>) {
+  var (laptop, phone) = laptop_and_phone()
+  var tablet = phone.fork()
+  restored = copy phone
+  for n in 0..50 {
+    phone.write("key {n}", "p")
+    tablet.write("count", "{n}")
+  }
+
+  laptop.merge(phone.snapshot())
+  (laptop, tablet, restored)
+}
+
+test "one write lets a restored backup remove 50 keys, with no refusal" {
+  var (laptop, tablet, restored) = laptop_tablet_and_restored_phone()
+  restored.merge(tablet.snapshot())
+  restored.write("note", "n")
+  exchange(edit laptop, edit restored)
+  expect laptop.keys() == ["count", "note", "title"] and restored.keys() == laptop.keys()
+}
