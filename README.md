@@ -211,15 +211,23 @@ fn main() {
 
 If the receiver is gone for good, send the same message to any device that has a replica. That keeps the values, though the portion is never rejoined. Never put that replica in a message with another ticket, or take it back.
 
-### Two seeds, old copies and false snapshots
-An old copy, such as a restored backup, gives out versions that its original has already used. It refuses a snapshot that shows this, with `VersionAhead`, until its own changes have caught up. Starting an app on two devices before pairing them makes two seeds, which also use the same versions for different changes.
+### After a restore
+**After any restore, [replace the replica](#replacing-a-replica) with a new fork, before it writes, forks or sends anything. Don't wait for a refusal.** Until then, only read it.
 
-A snapshot whose version is before or equal to its receiver's has no news, so it may not remove a value. If it would, the merge fails with `Diverged`, and nothing changes. The failure doesn't say which side is at fault, and trying again won't help. To keep both devices' values:
+A restored backup is an old copy, which gives out versions that its original has already used. It may refuse a snapshot that shows this, with `VersionAhead`. But **one write can be enough to hide it,** however far behind it is, since an event can raise a count by any amount. Its next sync then deletes all that the original wrote after the backup, on every device, without any error. Its forks are old copies too.
+
+The package can't tell that it was restored, so your app has to. If backups can be restored without its knowing, keep the replica out of them, and back up just the keys and values.
+
+### Two seeds, old copies and false snapshots
+Starting an app on two devices before pairing them makes two seeds. Like an old copy and its original, they use the same versions for different changes.
+
+A snapshot whose version is before or equal to its receiver's has no news, so it may not remove a value. If it would, the merge fails with `Diverged`, and nothing changes. The failure doesn't say which side is at fault, and trying again won't help. The other side may fail with `VersionAhead` instead. Stop syncing the two, as a later snapshot could get through. To keep both devices' values:
 - **If they were seeded separately,** choose one seed to keep. Replace every replica that came from the other, as below, and drop any of their messages that are still on the way.
 - **If one is an old copy,** replace that one, and any that were forked from it since.
 - **If neither can be so,** the snapshot is false or damaged. Drop it.
 
-A replica that has to be replaced can still be read. Stop changing it or merging into it, don't send its snapshots and don't join it. Get a new fork from a healthy device, and carry the values over as new writes that replace nothing:
+### Replacing a replica
+The old one can still be read. Don't change it, merge into it, fork it or join it, and send nothing from it. Drop any tickets and messages that were saved with it. Get a new fork from a healthy device, and carry the values over as new writes that replace nothing:
 
 ```stet
 var fresh = healthy.fork()
@@ -231,7 +239,7 @@ for key in old_copy.keys() {
 }
 ```
 
-Compare the values, since their versions can't be trusted. This also brings back any that others have replaced or deleted since the backup, and doesn't carry the old copy's deletions. So have someone look over the result, and then throw the old copy away.
+Compare the values, since their versions can't be trusted. This also brings back any that others have replaced or deleted since the backup, and doesn't carry the old copy's deletions. So have someone look over the result, and then throw the old copy away. If no healthy device is left, carry the values to a new seed instead, replace every other replica from that, and accept no earlier message.
 
 ### What goes unnoticed
 All that's said of snapshots here and above goes for updates too, and a join merges in the same way. A merge believes a snapshot that has any news, and takes any value that it has heard of and lacks as removed. **So a bad one can still lose data without any error,** and the loss spreads to every device that syncs with its receiver.
@@ -284,6 +292,7 @@ A stamp is written as its two trees. `(1,0):(3,(2,0))` owns the left half of the
 ## Using it safely
 - **Seed once.** Stamps from different seeds can't be compared meaningfully.
 - **Use each stamp in one place.** Don't go on with a copy of a stamp, one that was joined into another, or one from an old backup. Its changes can pass for old news, and be thrown away. Fork a new one instead. A message with a stamp in it is a copy too if it arrives twice, so [hand it over against a ticket](#setting-up-and-retiring-a-device). `join` notices an overlap between the two stamps that it's given, and `observe` notices some old copies, but nothing else checks.
+- **After any restore, get a new fork** before the copy records an event, forks or sends anything. Don't wait for a refusal.
 - **Save a stamp before anything from it leaves the device:** a new version, or a fork. Otherwise a crash brings back an old copy.
 - **Save and send the text whole.** It has no checksum, so `1:12` that's cut short reads as the older `1:1`. A `Json` or `Bytes` record that's cut short is refused, so prefer those.
 - **Check who sent a version or a stamp.** Nothing here does. `observe` believes every count outside the stamp's own portion, and `join` and `recover_from` believe them all.
@@ -293,12 +302,12 @@ Only a stamp's own events raise the counts in its portion. So `VersionAhead` mea
 
 - **If the stamp can't be an old copy,** the version is forged or damaged. Drop the message, and go on.
 - **If it may be one,** stop recording events with it. Throw it away without joining it, and get a new fork from a healthy device. That's always safe, though the old portion is never rejoined.
-- **If you know that the original is gone,** and you hold the newest version that it gave out, call `stamp.recover_from(version)` and go on. Don't do that if the original forked or retired after the copy was made, since another stamp then owns some of the same portion. Never call it just because `observe` failed.
+- **If you know that the original is gone,** and you hold the newest version that it gave out, call `stamp.recover_from(version)` and go on. Don't do that if the original forked or retired after the copy was made, since another stamp then owns some of the same portion. Nor does it help a fork of the old copy, which has to be thrown away. Never call it just because `observe` failed.
 
 The changes that an old copy has already made have counts that were given out twice, so they can pass for old news. Once you have a new or recovered stamp, merge them with the other devices' data as you would a conflict, and record the result as a new event.
 
 The check has two limits.
-- **An old copy that has caught up by its own events goes unnoticed,** since no version is ahead of it any more.
+- **An old copy that has caught up by its own events goes unnoticed,** since no version is ahead of it any more. One event can be enough, however far behind it was.
 - **So does a forged count in another's portion.** The stamp takes it and passes it on, and that portion's owner then refuses the versions of everyone who has heard of it. If it's `9223372036854775807`, and reaches the owner by a join or a recovery, it stops the events in that piece for good.
 
 ## Limits

@@ -165,3 +165,19 @@ test "one write lets a restored backup remove 50 keys, with no refusal" {
   exchange(edit laptop, edit restored)
   expect laptop.keys() == ["count", "note", "title"] and restored.keys() == laptop.keys()
 }
+
+test "a restored backup that's replaced before it does anything loses none of them" {
+  var (laptop, tablet, restored) = laptop_tablet_and_restored_phone()
+  restored = if each(true, false) {
+    replaced(restored, edit laptop)
+  } else {
+    replaced(restored, edit tablet)
+  }
+
+  restored.merge(tablet.snapshot())
+  restored.write("note", "n")
+  exchange(edit laptop, edit restored)
+  exchange(edit laptop, edit tablet)
+  expect laptop.keys().size == 53 and laptop.conflicts() == []
+  expect shown(restored) == shown(laptop) and shown(tablet) == shown(laptop)
+}
