@@ -55,6 +55,17 @@ test "a setup that arrives again doesn't bring a retired device back" {
   expect phone.write("x", "x") fails NoReplica {}
 }
 
+test "if the heir is gone, another device keeps the values and doesn't take the portion" {
+  var laptop = first_device(), phone = Device {}, tablet = Device {}
+  _ = hand_over(edit laptop, edit phone)
+  _ = hand_over(edit laptop, edit tablet)
+  phone.write("x", "x")
+  message = phone.give(laptop.new_ticket(), is_retiring: true) else panic("the ticket is new")
+  phone.confirm(tablet.receive(message))
+  expect tablet.shown() == "(1,2): title@1 x@(1,2)"
+  expect tablet.file.contains(`"stamp":"((0,1),0):(1,2)"`)
+}
+
 // Whatever was sent stays here, so it can arrive late, twice or never. A device keeps nothing but
 // its file, so a restart is a step that didn't happen, or one whose answer was lost.
 type Exchange {
