@@ -224,7 +224,7 @@ Starting an app on two devices before pairing them makes two seeds. Like an old 
 A snapshot whose version is before or equal to its receiver's has no news, so it may not remove a value. If it would, the merge fails with `Diverged`, and nothing changes. The failure doesn't say which side is at fault, and trying again won't help. The other side may fail with `VersionAhead` instead. Stop syncing the two, as a later snapshot could get through. To keep both devices' values:
 - **If they were seeded separately,** choose one seed to keep. Replace every replica that came from the other, as below, and drop any of their messages that are still on the way.
 - **If one is an old copy,** replace that one, and any that were forked from it since.
-- **If neither can be so,** the snapshot is false or damaged. Drop it.
+- **If neither can be so,** this snapshot or an earlier one was false or damaged. Drop it, and replace any replica that took one.
 
 ### Replacing a replica
 The old one can still be read. Don't change it, merge into it, fork it or join it, and send nothing from it. Drop any tickets and messages that were saved with it. Get a new fork from a healthy device, and carry the values over as new writes that replace nothing:
@@ -247,6 +247,21 @@ All that's said of snapshots here and above goes for updates too, and a join mer
 - **A snapshot with no news is accepted if it would remove nothing,** even from another seed or an old copy. Its own values then pass for removed, and never arrive, so a join loses them for good. Where both sides have a value under the same key and version, each keeps its own.
 - **An old copy's snapshot isn't refused by other devices once it has news.** Its new writes can pass for ones that were already removed, and it can remove the values that its original wrote after the backup. Devices with equal versions may then read differently.
 - **A false snapshot that claims some news can remove every value, or plant its own.** It can also claim counts in another device's portion. That device then refuses the snapshots of everyone who took it, and the others can take its next writes for ones that were removed. Nothing here checks who sent a snapshot, or that it's undamaged, so do that before you merge it.
+
+### Adding a field to your values
+If your app records its saved types with `stet accept`, then adding a field to a replica's values makes `stet check` fail with `old-bytes` errors about `Replica` and `Version`, even if the field is optional. The data is still readable, but Stet can't prove that it passes the checks that this package makes on reading. To get past that:
+1. Before you add the field, see that `stet accept` passes as it is.
+2. Add the field as an optional, such as `due: Text? = none`. Don't update this package or Stet in the same change.
+3. Run the command below, with your own main file. Like the failing check, it takes about two minutes.
+4. Commit saved/. Checks and releases now pass, at their usual speed.
+
+```sh
+stet accept src/main.stet from_deps/clocks_itc/replica.Replica:same from_deps/clocks_itc/itc.Version:same
+```
+
+If your saved types have snapshots or updates, add `from_deps/clocks_itc/replica.Snapshot:same` or `from_deps/clocks_itc/replica.Update:same` to that command. The errors give these words too, in case you added the package under another name.
+
+Each `:same` is your word that a type reads old data as it did, and nothing verifies it. **It's safe if the package hasn't changed since step 1, and every old value still reads as your new type,** because the package's checks only look at keys and versions. Stet still refuses a required field or a renamed one. If an error names one of your own types, mend that type, and don't vouch for it or use `:lost`. Stet also warns that the older app drops the new field, and ["Where the proofs stop"](#where-the-proofs-stop) says what that does to a sync.
 
 ## Stamps
 Each device keeps a stamp, which owns a portion of a line and has event counts for all of it. Stamps fork and join as replicas do, and shrink again as devices rejoin.
@@ -374,6 +389,7 @@ These hold among any number of replicas that follow "Using it safely", even if s
 - That a replica, a snapshot or an update reads back from end to end, with values of several types, that a value's version is refused if it's there twice, and the harm that two seeds, an old copy or a false snapshot can do (tests/saving.tests, tests/harm.tests).
 - That handing over replicas against tickets loses no write, and gives no portion to two devices, even if messages are lost, late or repeated, or a replica reaches the wrong device (demo/handover.tests).
 - That the values that an update leaves out aren't in its JSON, and that one new note among 1,000 takes under a tenth of the snapshot's JSON or bytes (tests/updates.tests).
+- That an app which adds the package passes `stet prove --thorough` and `stet release`, with each program above and one that makes every call (slow/releases.sh), and that the steps for adding a field work (slow/new_field.sh). Each takes a few minutes, so the gate doesn't run them. Run them after changing a proof, a saved type or a program above.
 - That the answers are the same as JavaScript and as Wasm, and that JSON and bytes never panic on the deepest trees. The gate runs every test in Node in both forms (test/js.sh, test/wasm.sh). No browser was tried.
 
 Writing 100,000 keys on ten replicas and merging them through JSON has to take under 10 seconds natively, and syncing them by three updates, one since a version of the greatest depth, under 5 (test/many_records.stet). Nothing else checks how long a call takes, beyond running 100,000 values under one key, and the deepest and widest stamps (tests/depth.tests, test/largest.stet).

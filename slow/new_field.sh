@@ -1,6 +1,6 @@
 #!/bin/sh
 # Adds an optional field to the notes of an app that has recorded its saved types, and checks that
-# the app then builds, and reads what it saved before.
+# after README.md's steps the app builds, and reads what it saved before.
 set -eu
 package=$(cd "$(dirname "$0")/.." && pwd)
 work=$(mktemp -d)
@@ -35,8 +35,18 @@ END
 write_app "text: Text"
 stet accept
 
+vouch=$(grep '^stet accept src/main.stet ' "$package/README.md")
+
+# Vouching for the package mustn't hide a change that would lose the app's own data.
+for fields in "text: Text, due: Text" "body: Text? = none"; do
+  write_app "$fields"
+  if $vouch > ../refusal 2>&1; then exit 1; fi
+  grep 'old-bytes: .*`Note\.' ../refusal
+done
+
 write_app "text: Text, due: Text? = none"
 rm -rf "$STET_CACHE"
+$vouch
 stet check
 stet release
 out/main
