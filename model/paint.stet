@@ -95,8 +95,8 @@ proof fn painting_parts_pieces(portion: Portion, at: Int, cut: Int, end: Int) {
   } else if halves.right is :flat(false) {
     painting_parts_pieces(halves.left, at + 1, cut, end)
   } else {
-    painting_copies(halves.left, at + 1, 0, cut)
-    painting_copies(halves.right, cut, cut, end)
+    painting_copies(halves.left, at + 1, 0, cut)  // The first part is just the left half.
+    painting_copies(halves.right, cut, cut, end)  // The second is just the right.
     painting_misses(halves.left, at + 1, cut, end, (true, true), false)
     painting_misses(halves.right, cut, 0, cut, (true, true), false)
   }

@@ -71,6 +71,8 @@ pub proof fn settles_by_halves(
   right = simplified(portion.right(), history.right())
   halfway = settled(:left(path), owned_lefts, left, portion.left() is :flat(true))
   prove halfway.draft == :gap(:right(left, path))
+
+  // If the halves become one, the left half's entry is taken off again.
   prove if left is :flat(_) {
     halfway.owned_lefts[..halfway.owned_lefts.size - 1] == owned_lefts
   }
