@@ -214,7 +214,7 @@ If the receiver is gone for good, send the same message to any device that has a
 ### After a restore
 **After any restore, [replace the replica](#replacing-a-replica) with a new fork, before it writes, forks or sends anything. Don't wait for a refusal.** Until then, only read it.
 
-A restored backup is an old copy, which gives out versions that its original has already used. It may refuse a snapshot that shows this, with `VersionAhead`. But **one write can be enough to hide it,** however far behind it is, since an event can raise a count by any amount. Its next sync then deletes all that the original wrote after the backup, on every device, without any error. Its forks are old copies too.
+A restored backup is an old copy, which gives out versions that its original has already used. It may refuse a snapshot that shows this, with `VersionAhead`. But **one write can be enough to hide it,** however far behind it is, since an event can raise a count by any amount. Its next sync can then delete all that the original wrote after the backup, on every device, without any error. Its forks are old copies too.
 
 The package can't tell that it was restored, so your app has to. If backups can be restored without its knowing, keep the replica out of them, and back up just the keys and values.
 
