@@ -1,14 +1,4 @@
-// Returns a key's values as in "b@(2,1) c@2".
-fn shown(replica: Replica<Text>, key: Str) -> Text {
-  replica.get(key).map(each => "{each.value}@{each.version}").join(" ")
-}
-
-// The ticket's cases start from this.
-fn first_laptop() -> Replica<Text> {
-  var laptop = Replica<Text>.seed()
-  laptop.write("title", "a")
-  laptop
-}
+import ./tests/helpers/devices { lone_laptop, shown }
 
 test "the first replica is empty" {
   replica = Replica<Text>.seed()
@@ -16,14 +6,14 @@ test "the first replica is empty" {
 }
 
 test "a write is one event, and replaces just its own key's value" {
-  var laptop = first_laptop()
+  var laptop = lone_laptop()
   expect "{laptop.write("body", "x")}" == "2"
   expect "{laptop.write("title", "b")}" == "3" and "{laptop.version()}" == "3"
-  expect shown(laptop, "title") == "b@3" and shown(laptop, "body") == "x@2"
+  expect shown(laptop) == "3: body=x@2 title=b@3"
 }
 
 test "a deletion is one event if it removes something, and leaves no marker" {
-  var laptop = first_laptop()
+  var laptop = lone_laptop()
   for key in ["body", "title", "title"] { laptop.delete(key) }
   expect laptop == Replica { stamp: Stamp.parse("1:2"), records: Map() }
 }
@@ -39,21 +29,21 @@ test "keys are listed in byte order" {
 fn versions(texts: [Str]) -> List<Version> { texts.map(text => Version.parse(text)) }
 
 test "a write that names values replaces just those, and ignores other names" {
-  var laptop = first_laptop()
+  var laptop = lone_laptop()
   laptop.write("body", "x")
   laptop.write_over("title", "b", [])
-  expect shown(laptop, "title") == "a@1 b@3" and laptop.conflicts() == ["title"]
+  expect shown(laptop) == "3: body=x@2 title=apple@1 title=b@3" and laptop.conflicts() == ["title"]
 
   // These name another key's value, and the write's own version.
   expect "{laptop.write_over("title", "c", versions(["2", "1", "1", "4"]))}" == "4"
-  expect shown(laptop, "title") == "b@3 c@4" and shown(laptop, "body") == "x@2"
+  expect shown(laptop) == "4: body=x@2 title=b@3 title=c@4"
 
   laptop.write("title", "d")
-  expect shown(laptop, "title") == "d@5" and laptop.conflicts() == []
+  expect shown(laptop) == "5: body=x@2 title=d@5" and laptop.conflicts() == []
 }
 
 test "a deletion that names values is an event only if one of them matches" {
-  var laptop = first_laptop()
+  var laptop = lone_laptop()
   laptop.write_over("title", "b", [])
   earlier = laptop
   laptop.delete_only("title", versions(["0", "3", "(1,2)"]))
@@ -62,7 +52,7 @@ test "a deletion that names values is an event only if one of them matches" {
   expect laptop == earlier
 
   laptop.delete_only("title", versions(["9", "1"]))
-  expect shown(laptop, "title") == "b@2" and "{laptop.version()}" == "3"
+  expect shown(laptop) == "3: title=b@2"
   laptop.delete_only("title", versions(["2"]))
   expect laptop == Replica { stamp: Stamp.parse("1:4"), records: Map() }
 }

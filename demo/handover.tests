@@ -1,5 +1,6 @@
 import random
 import system { FakeLog, FakeStdout }
+import ../tests/helpers/devices { shown }
 
 fn first_device() -> Device {
   var device = Device {}
@@ -15,13 +16,6 @@ fn Device.merge(edit self, other: Replica<Text>) {
   edit notes = state.notes else fail NoReplica {}
   notes.merge(other.snapshot())
   @save(state)
-}
-
-// Returns the version and all the values' versions, as in "2: title@1 x@(2,1)".
-fn Device.shown(self) -> Text {
-  notes = @notes()
-  values = notes.keys().flat_map(key => notes.get(key).map(each => "{key}@{each.version}"))
-  "{notes.version()}: {values.join(" ")}"
 }
 
 test "the program prints what its comment says" {
@@ -44,7 +38,8 @@ test "a retirement or a setup that arrives again loses nothing, even after a res
   sent = laptop.notes()
   laptop.merge(tablet.notes())
   tablet.merge(sent)
-  expect laptop.shown() == "2: title@1 x@(2,1) y@(1,2)" and tablet.shown() == laptop.shown()
+  expect shown(laptop.notes()) == "2: title=a@1 x=x@(2,1) y=y@(1,2)"
+  expect shown(tablet.notes()) == shown(laptop.notes())
 }
 
 test "a setup that arrives again doesn't bring a retired device back" {
@@ -62,7 +57,7 @@ test "if the heir is gone, another device keeps the values and doesn't take the 
   phone.write("x", "x")
   message = phone.give(laptop.new_ticket(), is_retiring: true) else panic("the ticket is new")
   phone.confirm(tablet.receive(message))
-  expect tablet.shown() == "(1,2): title@1 x@(1,2)"
+  expect shown(tablet.notes()) == "(1,2): title=a@1 x=x@(1,2)"
   expect tablet.file.contains(`"stamp":"((0,1),0):(1,2)"`)
 }
 

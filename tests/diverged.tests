@@ -2,14 +2,7 @@
 
 import itc { Diverged, Overlap, Replica, Version, VersionAhead }
 import json
-import ./syncing { shown }
-
-pub fn seeded_twice() -> (Replica<Text>, Replica<Text>) {
-  var first = Replica<Text>.seed(), second = Replica<Text>.seed()
-  first.write("a", "a")
-  second.write("b", "b")
-  (first, second)
-}
+import ./helpers/devices { laptop_and_phone, restored_and_phone, seeded_twice, shown }
 
 fn expect_refusal(edit receiver: Replica<Text>, sender: Replica<Text>) {
   earlier = receiver
@@ -50,11 +43,7 @@ test "a join is refused for overlap first, and takes no portion when it has dive
 }
 
 test "a restored backup and a device at the same version refuse each other" {
-  var laptop = Replica<Text>.seed()
-  laptop.write("title", "apple")
-  var phone = laptop.fork(), restored = copy laptop
-  laptop.write("title", "bread")
-  phone.merge(laptop.snapshot())
+  var (restored, phone) = restored_and_phone(["bread"])
   restored.write("note", "zest")
 
   expect_refusal(edit phone, restored)
@@ -64,9 +53,7 @@ test "a restored backup and a device at the same version refuse each other" {
 }
 
 test "a repeated deletion, and a late snapshot from before it, aren't refused" {
-  var laptop = Replica<Text>.seed()
-  laptop.write("title", "apple")
-  var phone = laptop.fork()
+  var (laptop, phone) = laptop_and_phone()
   first = laptop.snapshot()
   laptop.delete("title")
   second = laptop.snapshot()

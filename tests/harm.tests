@@ -2,8 +2,7 @@
 
 import itc { Diverged, Replica, Snapshot, Stamp, Update, VersionAhead }
 import json
-import ./diverged { seeded_twice }
-import ./syncing { exchange, laptop_and_phone, shown }
+import ./helpers/devices { exchange, laptop_and_phone, restored_and_phone, seeded_twice, shown }
 
 test "with bare stamps, hearing of a later change makes an unseen one pass for old news" {
   var laptop = Stamp.seed()
@@ -36,7 +35,7 @@ test "a false snapshot that claims some news can remove every value, and the los
   var tablet = phone.fork()
   expect phone.merge(json.decode<Snapshot<Text>>(`{"version":"1","records":{}}`)) fails Diverged {}
   phone.merge(json.decode<Snapshot<Text>>(`{"version":"(2,1)","records":{}}`))
-  expect shown(phone) == "(2,1):" and shown(laptop) == "1: title=a@1"
+  expect shown(phone) == "(2,1):" and shown(laptop) == "1: title=apple@1"
   tablet.merge(phone.snapshot())
   expect shown(tablet) == "(2,1):"
 }
@@ -58,18 +57,9 @@ test "a false snapshot can plant a value, and get its receiver's snapshots refus
   expect laptop.merge(phone.snapshot()) fails VersionAhead {}
 }
 
-// The laptop wrote "b" after its backup, and the phone has that. The restored backup wrote "z".
-fn old_copy_and_phone(key: Str) -> (Replica<Text>, Replica<Text>) {
-  var (laptop, phone) = laptop_and_phone()
-  var restored = copy laptop
-  laptop.write("title", "b")
-  phone.merge(laptop.snapshot())
-  restored.write(key, "z")
-  (restored, phone)
-}
-
 test "once an old copy has news, its snapshot loses both its own write and the original's" {
-  var (restored, phone) = old_copy_and_phone("note")
+  var (restored, phone) = restored_and_phone(["b"])
+  restored.write("note", "z")
   expect phone.merge(restored.snapshot()) fails Diverged {}
   restored.write("more", "m")
   phone.merge(restored.snapshot())
@@ -77,7 +67,8 @@ test "once an old copy has news, its snapshot loses both its own write and the o
 }
 
 test "where an old copy has reused a key's version, each side keeps its own value" {
-  var (restored, phone) = old_copy_and_phone("title")
+  var (restored, phone) = restored_and_phone(["b"])
+  restored.write("title", "z")
   exchange(edit restored, edit phone)
   expect shown(restored) == "(2,1): title=z@(2,1)" and shown(phone) == "(2,1): title=b@(2,1)"
 }
@@ -96,7 +87,8 @@ fn replaced(old_copy: Replica<Text>, edit healthy: Replica<Text>) -> Replica<Tex
 }
 
 test "an old copy's values are carried to a new fork, and replace nothing there" {
-  var (old_copy, healthy) = old_copy_and_phone("title")
+  var (old_copy, healthy) = restored_and_phone(["b"])
+  old_copy.write("title", "z")
   old_copy.write("note", "n")
   old_copy.write("same", "s")
   healthy.write("same", "s")
@@ -141,7 +133,7 @@ test "a join can't tell a repeated retirement from a new fork, whose write is th
   laptop.write("x", "x")
   tablet.write("y", "y")
   exchange(edit laptop, edit tablet)
-  expect shown(laptop) == "2: title=a@1 x=x@2" and shown(tablet) == shown(laptop)
+  expect shown(laptop) == "2: title=apple@1 x=x@2" and shown(tablet) == shown(laptop)
 }
 
 // After its backup, the phone wrote 50 keys, which the laptop has. The tablet wrote one 50 times.

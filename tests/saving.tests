@@ -4,7 +4,7 @@ import bytes { Bytes }
 import codec
 import itc { Replica, Snapshot, Update, Version }
 import json { Json }
-import ./syncing { exchange, laptop_and_phone, shown }
+import ./helpers/devices { exchange, laptop_and_phone, shown }
 
 data Saved is Json, Bytes { replica: Replica<Text> }
 data Sent is Json, Bytes { snapshot: Snapshot<Text> }
@@ -49,7 +49,7 @@ test "an update reads back and merges as the original does, unless a version is 
   var twin = copy phone
   phone.merge_update(sent.update)
   twin.merge_update(received.update)
-  expect twin == phone and shown(twin) == "(2,1): body=bread@(2,1) title=a@1"
+  expect twin == phone and shown(twin) == "(2,1): body=bread@(2,1) title=apple@1"
 
   changed = json.encode(sent).replace(`"(2,1)":{"value":"bread"}`, `"(3,1)":{"value":"bread"}`)
   expect json.try_decode<SentUpdate>(changed) is none

@@ -1,34 +1,11 @@
 // Replicas that sync, as a user of the package sees them.
 
-import itc { Overlap, Replica, Version, VersionAhead }
-
-// The laptop writes "a" under "title", at version 1, and then forks the phone.
-pub fn laptop_and_phone() -> (Replica<Text>, Replica<Text>) {
-  var laptop = Replica<Text>.seed()
-  expect "{laptop.write("title", "a")}" == "1"
-  phone = laptop.fork()
-  (laptop, phone)
-}
-
-// Returns the version and all the values, as in "2: body=x@2 title=c@(1,2) title=b@(2,1)".
-pub fn shown(replica: Replica<Text>) -> Text {
-  var out = "{replica.version()}:"
-  for key in replica.keys() {
-    for each in replica.get(key) { out.add(" {key}={each.value}@{each.version}") }
-  }
-
-  out
-}
-
-pub fn exchange(edit one: Replica<Text>, edit other: Replica<Text>) {
-  sent = one.snapshot()
-  one.merge(other.snapshot())
-  other.merge(sent)
-}
+import itc { Overlap, Version, VersionAhead }
+import ./helpers/devices { exchange, laptop_and_phone, restored_and_phone, shown }
 
 test "a fork has the same version and values" {
   (laptop, phone) = laptop_and_phone()
-  expect shown(laptop) == "1: title=a@1" and shown(phone) == "1: title=a@1"
+  expect shown(laptop) == "1: title=apple@1" and shown(phone) == "1: title=apple@1"
   expect laptop.snapshot() == phone.snapshot() and laptop != phone
   expect phone.snapshot().version() == phone.version()
 }
@@ -116,12 +93,12 @@ test "a join brings the values, and the retired device's snapshot doesn't bring 
   phone.write("note", "n")
   last = phone.snapshot()
   laptop.join(phone)
-  expect shown(laptop) == "(1,2): note=n@(1,2) title=a@1"
+  expect shown(laptop) == "(1,2): note=n@(1,2) title=apple@1"
 
   laptop.delete("note")
   expect "{laptop.version()}" == "2"
   laptop.merge(last)
-  expect shown(laptop) == "2: title=a@1"
+  expect shown(laptop) == "2: title=apple@1"
 
   earlier = laptop
   var twin = copy laptop
@@ -131,15 +108,10 @@ test "a join brings the values, and the retired device's snapshot doesn't bring 
 }
 
 test "an old copy refuses a snapshot that's ahead of it, and can still be read" {
-  var (laptop, phone) = laptop_and_phone()
-  var restored = copy laptop
-  laptop.write("title", "b")
-  laptop.write("title", "c")
-  phone.merge(laptop.snapshot())
-
+  var (restored, phone) = restored_and_phone(["b", "c"])
   restored.write("note", "z")
   expect restored.merge(phone.snapshot()) fails VersionAhead {}
-  expect shown(restored) == "(2,1): note=z@(2,1) title=a@1"
+  expect shown(restored) == "(2,1): note=z@(2,1) title=apple@1"
 
   // A join is refused only for overlap.
   restored.join(phone)

@@ -3,15 +3,7 @@
 import bytes
 import itc { MissingValues, Replica, Update, Version, VersionAhead }
 import json
-import ./syncing { shown }
-
-// The laptop writes "apple" under "title", at version 1, and then forks the phone.
-fn laptop_and_phone() -> (Replica<Text>, Replica<Text>) {
-  var laptop = Replica<Text>.seed()
-  expect "{laptop.write("title", "apple")}" == "1"
-  phone = laptop.fork()
-  (laptop, phone)
-}
+import ./helpers/devices { laptop_and_phone, restored_and_phone, shown }
 
 // Returns the values that are in the update's JSON, as in "apple cheese".
 fn carried(update: Update<Text>) -> Text {
@@ -95,12 +87,7 @@ test "a deletion spreads by an update that carries nothing, and an older one doe
 }
 
 test "an old copy refuses an update as it would the snapshot, whatever is left out" {
-  var (laptop, phone) = laptop_and_phone()
-  var restored = copy laptop
-  laptop.write("title", "bread")
-  laptop.write("title", "cheese")
-  phone.merge(laptop.snapshot())
-
+  var (restored, phone) = restored_and_phone(["bread", "cheese"])
   expect "{restored.write("note", "zest")}" == "(2,1)"
   update = phone.update_since(Version.parse(each("(2,1)", "(3,1)")))
   expect restored.merge_update(update) fails VersionAhead {}
