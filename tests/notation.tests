@@ -1,6 +1,7 @@
 import bytes { Bytes }
 import itc { ParseError, Stamp, Version }
 import json { Json }
+import ./helpers/formats { expect_refusal_if_cut_short }
 
 test "stamps are written as their two trees" {
   var laptop = Stamp.seed()
@@ -78,11 +79,7 @@ test "a saved version that's damaged is refused" {
 // The bare text can't show this, since "1:12" that's cut short is the stamp "1:1".
 test "a record that's cut short anywhere is refused, and never read as an older one" {
   saved = Saved { clock: Stamp.parse("1:12"), edited: Version.parse("12") }
-  text = json.encode(saved)
-  for size in 0..text.size { expect json.try_decode<Saved>(text[..size]) is none }
-
-  packed = bytes.encode(saved)
-  for size in 0..packed.size { expect bytes.try_decode<Saved>(packed[..size]) is none }
+  expect_refusal_if_cut_short(saved)
 }
 
 fn deep_counts(levels: Size) -> Text { "(1,".repeat(levels) + "0" + ")".repeat(levels) }

@@ -5,6 +5,7 @@ import codec
 import itc { Replica, Snapshot, Update, Version }
 import json { Json }
 import ./helpers/devices { exchange, laptop_and_phone, shown }
+import ./helpers/formats { expect_refusal_if_cut_short, read_back, readable_after_damage }
 
 data Saved is Json, Bytes { replica: Replica<Text> }
 data Sent is Json, Bytes { snapshot: Snapshot<Text> }
@@ -17,11 +18,6 @@ fn in_conflict() -> (Replica<Text>, Replica<Text>) {
   phone.write("title", "c")
   laptop.merge(phone.snapshot())
   (laptop, phone)
-}
-
-fn read_back<T: Json + Bytes<bytes.Anywhere> + Owned>(value: T, as_json: Bool) -> T {
-  if as_json { return json.decode<T>(json.encode(value)) }
-  bytes.try_decode<T>(bytes.encode(value)) else panic("the bytes were refused")
 }
 
 test "a replica and its snapshot read back, and then merge as the originals do" {
@@ -149,47 +145,33 @@ test "a snapshot or an update is refused if its records are missing, or have a k
 
 test "a snapshot that's cut short anywhere is refused" {
   (laptop, _) = in_conflict()
-  text = json.encode(Sent { snapshot: laptop.snapshot() })
-  for size in 0..text.size { expect json.try_decode<Sent>(text[..size]) is none }
-
-  packed = bytes.encode(Sent { snapshot: laptop.snapshot() })
-  for size in 0..packed.size { expect bytes.try_decode<Sent>(packed[..size]) is none }
+  expect_refusal_if_cut_short(Sent { snapshot: laptop.snapshot() })
 }
 
 test "an update that's cut short anywhere is refused" {
-  text = json.encode(SentUpdate { update: partial_update() })
-  for size in 0..text.size { expect json.try_decode<SentUpdate>(text[..size]) is none }
+  expect_refusal_if_cut_short(SentUpdate { update: partial_update() })
+}
 
-  packed = bytes.encode(SentUpdate { update: partial_update() })
-  for size in 0..packed.size { expect bytes.try_decode<SentUpdate>(packed[..size]) is none }
+fn can_be_saved(replica: Replica<Text>) -> Bool {
+  [true, false].all(as_json => read_back(replica, as_json) == replica)
 }
 
 test "whatever a snapshot with one damaged byte does to a replica, it can still be saved" {
   (laptop, phone) = in_conflict()
-  packed = bytes.encode(laptop.snapshot())
-  for at in 0..packed.size {
-    for byte in 0..=255 {
-      var damaged = copy packed, receiver = copy phone
-      damaged[at] = u8(byte)
-      snapshot = bytes.try_decode<Snapshot<Text>>(damaged) else continue
-      receiver.merge(snapshot) catch _ { expect receiver == phone }
-      expect read_back(receiver, true) == receiver and read_back(receiver, false) == receiver
-    }
+  for snapshot in readable_after_damage(laptop.snapshot()) {
+    var receiver = copy phone
+    receiver.merge(snapshot) catch _ { expect receiver == phone }
+    expect can_be_saved(receiver)
   }
 }
 
-test "the same goes for an update with one damaged byte" {
+test "whatever an update with one damaged byte does to a replica, it can still be saved" {
   var (laptop, phone) = laptop_and_phone()
   laptop.write_over("title", "b", [])
-  packed = bytes.encode(laptop.update_since(phone.version()))
-  for at in 0..packed.size {
-    for byte in 0..=255 {
-      var damaged = copy packed, receiver = copy phone
-      damaged[at] = u8(byte)
-      update = bytes.try_decode<Update<Text>>(damaged) else continue
-      receiver.merge_update(update) catch _ { expect receiver == phone }
-      expect read_back(receiver, true) == receiver and read_back(receiver, false) == receiver
-    }
+  for update in readable_after_damage(laptop.update_since(phone.version())) {
+    var receiver = copy phone
+    receiver.merge_update(update) catch _ { expect receiver == phone }
+    expect can_be_saved(receiver)
   }
 }
 
