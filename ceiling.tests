@@ -1,6 +1,5 @@
 import ./model/tree { Tree }
-import ./notation { counts }
-import ./packed { pack }
+import ./tests/helpers/trees { counts, pack }
 
 fn covers(ceiling: Str, other: Str) -> Bool { Ceiling.new(counts(ceiling)).covers(counts(other)) }
 

@@ -1,4 +1,4 @@
-import ./notation { counts, owned, written }
+import ./tests/helpers/trees { counts, owned, written }
 
 const largest = Int.max_value()
 

@@ -1,6 +1,5 @@
 import ./model/tree { Tree }
-import ./notation { counts, owned }
-import ./packed { pack }
+import ./tests/helpers/trees { counts, owned, pack }
 
 test "a history is within another only if no count is higher" {
   expect is_within(counts("(1,2)"), counts("2")) and is_within(counts("1"), counts("(1,2)"))

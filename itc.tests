@@ -1,4 +1,4 @@
-import ./packed { pack }
+import ./tests/helpers/trees { pack }
 
 type OwnedTree = Tree<Bool> where it is not :flat(false)
 

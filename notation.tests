@@ -1,22 +1,5 @@
 import ./model/tree { Tree }
-import ./packed { pack }
-
-// Other modules' tests write their trees as text.
-pub fn owned(text: Str) -> Packed<Bool> {
-  var input = scan.new(text)
-  read_tree<Bool>(edit input)
-}
-
-pub fn counts(text: Str) -> Packed<Count> {
-  var input = scan.new(text)
-  read_tree<Count>(edit input)
-}
-
-pub fn written<T: Leaf>(tree: Packed<T>) -> Text {
-  var out = ""
-  write_tree(edit out, tree)
-  out
-}
+import ./tests/helpers/trees { counts, owned, pack, written }
 
 test "a leaf closes as many branches as it completes" {
   expect counts("((1,(2,3)),4)").view().below

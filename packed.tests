@@ -1,24 +1,6 @@
 import ./model/history { Count }
 import ./model/tree { Tree }
-import ./notation { counts }
-
-fn add_tree<T: Plain + Equal>(edit out: Builder<T>, tree: Tree<T>) {
-  match tree {
-    :flat(value) => out.add_leaf(value)
-    :split(halves) => {
-      out.add_branch()
-      add_tree(edit out, halves.left)
-      add_tree(edit out, halves.right)
-    }
-  }
-}
-
-// Generated lists of nodes are seldom trees, so tests generate a Tree and pack it.
-pub fn pack<T: Plain + Equal>(tree: Tree<T>) -> Packed<T> {
-  var out = Builder<T>.new(0)
-  add_tree(edit out, tree)
-  out.finish()
-}
+import ./tests/helpers/trees { counts, pack }
 
 test "halves that are alike become one, as far up as that goes" {
   expect counts("(3,(3,(3,3)))") == Packed.flat(3)

@@ -1,6 +1,5 @@
 import ./model/tree { Tree }
-import ./notation { owned, written }
-import ./packed { pack }
+import ./tests/helpers/trees { owned, pack, written }
 
 fn halves(portion: Str, levels: Size = 9) -> Text {
   (first, second) = divided(owned(portion), levels) else return "refused"
