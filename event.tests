@@ -33,18 +33,18 @@ test "an event that can simplify the tree does nothing more" {
   expect later("(1,0)", "(1,5)") == "5"
 }
 
-test "otherwise it adds 1, and branches if it has to" {
+test "an event that can't simplify the tree adds 1, and branches if it has to" {
   expect later("1", "7") == "8"
   expect later("(1,0)", "7") == "(8,7)"
   expect later("(1,0)", "(8,7)") == "(9,7)"
 }
 
-test "it prefers the piece that already has a count of its own" {
+test "an event prefers the piece that already has a count of its own" {
   expect later("((1,0),(1,0))", "((1,0),0)") == "((2,0),0)"
   expect later("((1,0),(1,0))", "(0,(1,0))") == "(0,(2,0))"
 }
 
-test "otherwise it prefers the largest piece, and then the one that's furthest right" {
+test "an event that has to branch prefers the largest piece, and then the furthest right" {
   expect later("(1,(1,0))", "0") == "(1,0)"
   expect later("((1,0),(1,0))", "0") == "(0,(1,0))"
   expect later("((1,0),(1,0))", "(5,0)") == "(5,(1,0))"

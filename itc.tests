@@ -8,7 +8,7 @@ test "any stamp or version reads back" (owned: OwnedTree, counts: Tree<Count>) {
   expect Version.parse("{stamp.version()}") == stamp.version()
 }
 
-test "all four answers" {
+test "comparing stamps can give all four answers" {
   var laptop = Stamp.seed()
   var phone = laptop.fork()
   expect laptop.compare(phone) == :equal and laptop != phone

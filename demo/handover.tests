@@ -141,7 +141,7 @@ type Steps = List<Step> where it.size <= 64
 test "no write is lost, and no portion is lost or held twice" (steps: Steps) { check_run(steps) }
 
 // Generated lists of steps are short, so these runs are here to hand portions back and forth.
-test "the same holds in long runs" {
+test "no write is lost in a long run of handovers, and no portion is lost or held twice" {
   var rng = random.new(u64(each(1..=8))), steps = List<Step>(), asked = 0
   can_misdeliver = each(false, true)
   for _ in 0..400 {

@@ -98,7 +98,7 @@ test "stamps are ordered as the sets of events behind them are" (steps: List<Ste
 }
 
 // Generated lists of steps are short, so these runs are here to fragment the portions.
-test "the same holds in long runs, as devices come and go" {
+test "stamps are ordered as their sets of events are in long runs, as devices come and go" {
   var rng = random.new(u64(each(1..=8))), steps = List<Step>()
   for _ in 0..400 {
     who = u16(rng.below(1000))

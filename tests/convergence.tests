@@ -191,7 +191,7 @@ test "a replica holds the writes that it has heard of, less those that it knows 
 }
 
 // Generated lists of steps are short, so these runs are here to build up conflicts.
-test "the same holds in long runs, as devices come and go" {
+test "replicas hold what the model does in long runs, as devices come and go" {
   var rng = random.new(u64(each(1..=8))), steps = List<Step>()
   for _ in 0..400 {
     who = u16(rng.below(1000))

@@ -114,7 +114,7 @@ test "the deepest replicas sync by updates" {
   expect second.snapshot() == first.snapshot()
 }
 
-test "a flood of parentheses is refused as a value's version too" {
+test "a flood of parentheses is refused as a value's version" {
   records = `{"key":{"` + "(".repeat(1_000_000) + `":{"value":1}}}`
   expect json.decode<Snapshot<Int>>(`{"version":"1","records":` + records + "}") fails _
   expect json.decode<Update<Int>>(`{"version":"1","records":` + records + "}") fails _

@@ -21,7 +21,7 @@ test "two seeds don't wipe each other" {
   expect shown(first) == "1: a=a@1" and shown(second) == "1: b=b@1"
 }
 
-test "the refusal names its likely causes" {
+test "the text of Diverged names its likely causes" {
   expect "{Diverged {}}".contains(each("seeded separately", "restored backup", "false"))
 }
 
@@ -63,7 +63,7 @@ test "a repeated deletion, and a late snapshot from before it, aren't refused" {
   }
 }
 
-test "losing just one of a key's values is refused too" {
+test "a merge with no news is refused if it would remove just one of a key's values" {
   var (first, second) = seeded_twice()
   first.write_over("a", "same", [])
   second.write("a", "same")

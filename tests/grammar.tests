@@ -40,7 +40,7 @@ test "a text with any part cut out or replaced is only accepted if it's still we
   }
 }
 
-test "the same holds of every text of up to four marks" {
+test "a text of up to four marks is only accepted if it's well formed" {
   for a in marks {
     for b in marks {
       for c in marks {

@@ -16,7 +16,7 @@ test "with bare stamps, hearing of a later change makes an unseen one pass for o
   expect title.compare(phone.version()) == :before
 }
 
-test "with replicas, the same changes are a conflict, or else the phone had the laptop's title" {
+test "with replicas, a change that's followed by another is either seen or kept as a conflict" {
   var (laptop, phone) = laptop_and_phone()
   laptop.write("title", "b")
   laptop.write("body", "x")
@@ -40,7 +40,7 @@ test "a false snapshot that claims some news can remove every value, and the los
   expect shown(tablet) == "(2,1):"
 }
 
-test "so can a false update" {
+test "a false update that claims some news can remove every value" {
   var (_, phone) = laptop_and_phone()
   expect phone.merge_update(
     json.decode<Update<Text>>(`{"version":"1","records":{}}`)
@@ -116,7 +116,7 @@ test "two seeds go unnoticed if one has news outside the other's portion" {
   expect shown(first) == "(1,2): c=c@(1,2)"
 }
 
-test "or if nothing would be removed, and then the other's values never arrive" {
+test "two seeds go unnoticed if nothing would be removed, and the other's values never arrive" {
   var (first, second) = seeded_twice()
   first.write("a", "newer")
   first.merge(second.snapshot())
@@ -158,7 +158,7 @@ test "one write lets a restored backup remove 50 keys, with no refusal" {
   expect laptop.keys() == ["count", "note", "title"] and restored.keys() == laptop.keys()
 }
 
-test "a restored backup that's replaced before it does anything loses none of them" {
+test "a restored backup that's replaced before it does anything loses no key" {
   var (laptop, tablet, restored) = laptop_tablet_and_restored_phone()
   restored = if each(true, false) {
     replaced(restored, edit laptop)

@@ -99,7 +99,7 @@ test "the deepest counts read back in every format, and so do very wide ones" {
   expect bytes.try_decode<Saved>(bytes.encode(saved)) == saved
 }
 
-test "one level more is refused" {
+test "a tree that's one level too deep is refused" {
   counts = deep_counts(50_001)
   expect Version.parse(counts) fails ParseError { offset: 150_001, .. }
   expect Stamp.parse("1:{counts}") fails ParseError { offset: 150_003, .. }

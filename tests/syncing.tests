@@ -112,8 +112,11 @@ test "an old copy refuses a snapshot that's ahead of it, and can still be read" 
   restored.write("note", "z")
   expect restored.merge(phone.snapshot()) fails VersionAhead {}
   expect shown(restored) == "(2,1): note=z@(2,1) title=apple@1"
+}
 
-  // A join is refused only for overlap.
+test "an old copy's join isn't refused just because the other replica is ahead of it" {
+  var (restored, phone) = restored_and_phone(["b", "c"])
+  restored.write("note", "z")
   restored.join(phone)
   expect shown(restored) == "(3,1): title=c@(3,1)"
 }
