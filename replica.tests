@@ -26,6 +26,13 @@ test "keys are listed in byte order" {
   expect replica.keys() == ["", "Z", "a", "a\u{0}", "b", "é", "\u{ffff}", "😀"]
 }
 
+test "a key's values are read in the order of their versions' text, so 10 comes before 9" {
+  var replica = Replica<Text>.seed()
+  for _ in 0..9 { replica.write("title", "nine") }
+  replica.write_over("title", "ten", [])
+  expect shown(replica) == "10: title=ten@10 title=nine@9"
+}
+
 fn versions(texts: [Str]) -> List<Version> { texts.map(text => Version.parse(text)) }
 
 test "a write that names values replaces just those, and ignores other names" {

@@ -1,8 +1,10 @@
 // What README.md warns of, and the way out that it gives.
 
-import itc { Diverged, Replica, Snapshot, Stamp, Update, VersionAhead }
+import itc { Diverged, Replica, Snapshot, Stamp, Update, Version, VersionAhead }
 import json
-import ./helpers/devices { exchange, laptop_and_phone, restored_and_phone, seeded_twice, shown }
+import ./helpers/devices {
+  exchange, laptop_and_phone, lone_laptop, restored_and_phone, seeded_twice, shown,
+}
 
 test "with bare stamps, hearing of a later change makes an unseen one pass for old news" {
   var laptop = Stamp.seed()
@@ -66,6 +68,26 @@ test "once an old copy has news, its snapshot loses both its own write and the o
   expect shown(phone) == "(3,1): more=m@(3,1)"
 }
 
+test "a backup from before a fork loses the new device's write, with no refusal" {
+  var laptop = lone_laptop()
+  var restored = copy laptop
+  var phone = laptop.fork()
+  expect "{restored.write("x", "x")}" == "2" and "{phone.write("y", "y")}" == "(1,2)"
+  exchange(edit restored, edit phone)
+  expect shown(restored) == "2: title=apple@1 x=x@2" and shown(phone) == shown(restored)
+}
+
+test "recovering an old copy doesn't help a fork that it had already made" {
+  var old_copy = Stamp.parse("(1,0):0")
+  var tablet = old_copy.fork()
+  newest = Version.parse("(3,0)")
+  old_copy.recover_from(newest)
+  tablet.event()
+  expect "{tablet}" == "((0,1),0):((0,1),0)"
+  expect tablet.compare(Stamp.parse("(0,1):(3,0)")) == :before
+  expect tablet.observe(newest) fails VersionAhead {}
+}
+
 test "where an old copy has reused a key's version, each side keeps its own value" {
   var (restored, phone) = restored_and_phone(["b"])
   restored.write("title", "z")
@@ -121,6 +143,14 @@ test "two seeds go unnoticed if nothing would be removed, and the other's values
   first.write("a", "newer")
   first.merge(second.snapshot())
   expect shown(first) == "2: a=newer@2"
+}
+
+test "joining another seed's fork loses its values if it has no news and would remove nothing" {
+  var (first, second) = seeded_twice()
+  first.write("a", "newer")
+  _ = first.fork()
+  first.join(second.fork())
+  expect json.encode(first) == `{"stamp":"1:2","records":{"a":{"2":{"value":"newer"}}}}`
 }
 
 test "a join can't tell a repeated retirement from a new fork, whose write is then lost" {

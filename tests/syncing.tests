@@ -34,6 +34,20 @@ test "concurrent writes stay side by side, even equal ones, until one replaces b
   expect (laptop, phone) == settled
 }
 
+test "if two devices both resolve a conflict, their answers are a new one" {
+  var (laptop, phone) = laptop_and_phone()
+  laptop.write("title", "bread")
+  phone.write("title", "cheese")
+  exchange(edit laptop, edit phone)
+  laptop.write("title", "left")
+  phone.write("title", "right")
+  exchange(edit laptop, edit phone)
+  for device in [laptop, phone] {
+    expect shown(device) == "3: title=right@(2,3) title=left@(3,2)"
+    expect device.conflicts() == ["title"]
+  }
+}
+
 test "a deletion spreads, and an older snapshot doesn't undo it" {
   var (laptop, phone) = laptop_and_phone()
   early = laptop.snapshot()

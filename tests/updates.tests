@@ -48,14 +48,18 @@ test "an update brings a new value and spares an old one, and a second merge cha
   expect phone == earlier
 }
 
+// Each makes an update since the other's version, and merges the other's.
+fn exchange_updates(edit one: Replica<Text>, edit other: Replica<Text>) {
+  sent = one.update_since(other.version())
+  one.merge_update(other.update_since(one.version()))
+  other.merge_update(sent)
+}
+
 test "concurrent writes cross in updates, and stay side by side" {
   var (laptop, phone) = laptop_and_phone()
   expect "{laptop.write("title", "bread")}" == "(2,1)"
   expect "{phone.write("title", "cheese")}" == "(1,2)"
-  to_phone = laptop.update_since(phone.version())
-  to_laptop = phone.update_since(laptop.version())
-  phone.merge_update(to_phone)
-  laptop.merge_update(to_laptop)
+  exchange_updates(edit laptop, edit phone)
   for device in [laptop, phone] {
     expect shown(device) == "2: title=cheese@(1,2) title=bread@(2,1)"
   }
@@ -86,6 +90,14 @@ test "a deletion spreads by an update that carries nothing, and an older one doe
   expect shown(phone) == "(3,1): title=bread@(2,1)"
 }
 
+test "two deletions of the same value cross in updates, and neither is refused" {
+  var (laptop, phone) = laptop_and_phone()
+  laptop.delete("title")
+  phone.delete("title")
+  exchange_updates(edit laptop, edit phone)
+  expect shown(laptop) == "2:" and shown(phone) == "2:"
+}
+
 test "an old copy refuses an update as it would the snapshot, whatever is left out" {
   var (restored, phone) = restored_and_phone(["bread", "cheese"])
   expect "{restored.write("note", "zest")}" == "(2,1)"
@@ -108,6 +120,11 @@ test "after a lost update the next is refused, until the lost one or a fuller on
   phone.merge_update(each(lost, laptop.update_since(phone.version())))
   phone.merge_update(next)
   expect shown(phone) == "(3,1): body=bread@(2,1) title=cheese@(3,1)"
+}
+
+test "the text of MissingValues says what to ask for" {
+  expect "{MissingValues {}}"
+    == "the update leaves out values that the replica hasn't heard of, so ask for one since its version"
 }
 
 test "a lost update does no harm if its values have since been replaced" {
