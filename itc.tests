@@ -1,3 +1,4 @@
+import ./tests/helpers/deep { deep_portion, deep_stamp }
 import ./tests/helpers/trees { pack }
 
 type OwnedTree = Tree<Bool> where it is not :flat(false)
@@ -135,8 +136,6 @@ test "a join isn't refused for being ahead" {
   expect "{stamp}" == "1:(5,1)"
 }
 
-fn one_piece(levels: Size) -> Text { "(".repeat(levels) + "1" + ",0)".repeat(levels) }
-
 fn depth_of(text: Str) -> Int {
   var level = 0, deepest = 0
   for byte in text.bytes {
@@ -148,7 +147,7 @@ fn depth_of(text: Str) -> Int {
 }
 
 test "a fork is refused only where its stamps would be too deep to read back" {
-  var stamp = Stamp.parse(one_piece(49_999) + ":0")
+  var stamp = Stamp.parse(deep_stamp(49_999))
   other = stamp.fork()
   stamp.event()
   expect Stamp.parse("{stamp}") == stamp
@@ -163,8 +162,8 @@ test "a fork is refused only where its stamps would be too deep to read back" {
 
 test "the deepest stamp can still be forked if it has two pieces to share out" {
   // The pieces part at the first level, or at the last one that they can.
-  (above, pieces) = each((0, "(" + one_piece(49_999) + ",1)"), (49_998, "((1,0),(0,1))"))
-  original = Stamp.parse("(".repeat(above) + pieces + ",0)".repeat(above) + ":0")
+  (above, pieces) = each((0, "(" + deep_portion("1", 49_999) + ",1)"), (49_998, "((1,0),(0,1))"))
+  original = Stamp.parse(deep_portion(pieces, above) + ":0")
   expect depth_of("{original}") == 50_000
 
   var parent = copy original

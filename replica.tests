@@ -1,3 +1,4 @@
+import ./tests/helpers/deep { deep_stamp }
 import ./tests/helpers/devices { lone_laptop, shown }
 
 test "the first replica is empty" {
@@ -82,7 +83,7 @@ test "a change that's refused changes nothing, and one that removes nothing isn'
 }
 
 test "a fork that's refused changes nothing" {
-  stamp = Stamp.parse("(".repeat(50_000) + "1" + ",0)".repeat(50_000) + ":0")
+  stamp = Stamp.parse(deep_stamp(50_000))
   var replica = Replica<Text> { stamp, records: Map() }
   replica.write("title", "a")
   earlier = replica

@@ -1,27 +1,11 @@
 // Runs the deepest and the widest stamps through every operation, in a built program.
 
-import bytes { Bytes }
-import itc { Stamp, Version }
-import json { Json }
+import itc { Stamp }
+import /tests/helpers/checks { check, check_reads_back }
+import /tests/helpers/deep { Side, deep_stamp }
 
-data Wrong { what: Text }
-
-fn check(holds: Bool, what: Str) {
-  if not holds { fail Wrong { what } }
-}
-
-data Saved is Json, Bytes { stamp: Stamp, version: Version }
-
-fn check_reads_back(stamp: Stamp, what: Str) {
-  saved = Saved { stamp, version: stamp.version() }
-  check(Stamp.parse("{stamp}") == stamp, "{what} stamp reads back")
-  check(Version.parse("{saved.version}") == saved.version, "{what} version reads back")
-  check(json.try_decode<Saved>(json.encode(saved)) == saved, "{what} stamp's JSON reads back")
-  check(bytes.try_decode<Saved>(bytes.encode(saved)) == saved, "{what} stamp's bytes read back")
-}
-
-fn deepest(open: Str, close: Str) {
-  original = Stamp.parse(open.repeat(49_999) + "1" + close.repeat(49_999) + ":0")
+fn deepest(side: Side) {
+  original = Stamp.parse(deep_stamp(49_999, side))
   var parent = copy original
   var child = parent.fork()
   for _ in 0..2 {
@@ -64,7 +48,6 @@ fn widest(devices: Int) {
 }
 
 fn main() {
-  deepest("(", ",0)")
-  deepest("(0,", ")")
+  for side in Side.all { deepest(side) }
   widest(250_000)
 }

@@ -4,12 +4,8 @@
 import bytes { Bytes }
 import itc { Replica, Snapshot, Update, Version }
 import json { Json }
-
-data Wrong { what: Text }
-
-fn check(holds: Bool, what: Str) {
-  if not holds { fail Wrong { what } }
-}
+import /tests/helpers/checks { Wrong, check }
+import /tests/helpers/deep { deep_counts }
 
 data Saved is Json, Bytes { replica: Replica<Text> }
 data Sent is Json, Bytes { snapshot: Snapshot<Text> }
@@ -47,7 +43,7 @@ fn gathered_from_ten() -> Replica<Text> {
 // Walking the deep version once for each value would take 10 billion steps.
 fn synced_by_updates(take laptop: Replica<Text>) {
   var phone = laptop.fork()
-  deep = Version.parse("(1000000,".repeat(50_000) + "999999" + ")".repeat(50_000))
+  deep = Version.parse(deep_counts(50_000, last: 999_999, others: 1_000_000))
   for round, since in [Version.parse("0"), phone.version(), deep] {
     laptop.delete("first {round}")
     if since != deep { laptop.write("news {round}", "value") }

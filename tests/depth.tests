@@ -4,18 +4,11 @@
 import bytes { Bytes }
 import itc { ParseError, Replica, Snapshot, Stamp, Update, Version }
 import json { Json }
+import ./helpers/checks { Saved, check_reads_back }
+import ./helpers/deep { Side, deep_counts, deep_stamp }
 
-data Saved is Json, Bytes { stamp: Stamp, version: Version }
-
-// The same fields, which can hold any text.
+// This has the same fields as Saved, and they can hold any text.
 data Unchecked is Json, Bytes { stamp: Text, version: Text }
-
-fn expect_reads_back(stamp: Stamp) {
-  saved = Saved { stamp, version: stamp.version() }
-  expect Stamp.parse("{stamp}") == stamp and Version.parse("{saved.version}") == saved.version
-  expect json.try_decode<Saved>(json.encode(saved)) == saved
-  expect bytes.try_decode<Saved>(bytes.encode(saved)) == saved
-}
 
 test "a peer's flood of parentheses is refused, alone or in a record" {
   (size, why, at) = each(
@@ -35,8 +28,7 @@ test "a peer's flood of parentheses is refused, alone or in a record" {
 }
 
 test "the deepest stamps fork, advance, read back, observe and join" {
-  (open, close) = each(("(", ",0)"), ("(0,", ")"))
-  original = Stamp.parse(open.repeat(49_999) + "1" + close.repeat(49_999) + ":0")
+  original = Stamp.parse(deep_stamp(49_999, each(Side.all)))
   var first = copy original
   var second = first.fork()
   expect first.fork() fails _
@@ -44,8 +36,8 @@ test "the deepest stamps fork, advance, read back, observe and join" {
   first.event()
   second.event()
   expect first.compare(second) == :concurrent
-  expect_reads_back(first)
-  expect_reads_back(second)
+  check_reads_back(first, "the first")
+  check_reads_back(second, "the second")
 
   var old_copy = copy original
   expect old_copy.observe(second.version()) fails _
@@ -60,11 +52,10 @@ test "the deepest stamps fork, advance, read back, observe and join" {
   expect first.compare(original) == :after
 }
 
-fn deep_counts(last: Int) -> Text { "(1,".repeat(50_000) + "{last}" + ")".repeat(50_000) }
-
 test "the deepest counts are told apart by their last piece" {
-  (older, newer) = (Version.parse(deep_counts(2)), Version.parse(deep_counts(3)))
-  var stamp = Stamp.parse("(1,0):" + deep_counts(3))
+  (older, newer) =
+    (Version.parse(deep_counts(50_000, last: 2)), Version.parse(deep_counts(50_000, last: 3)))
+  var stamp = Stamp.parse("(1,0):" + deep_counts(50_000, last: 3))
   earlier = stamp
   stamp.observe(older)
   expect stamp == earlier
@@ -72,22 +63,25 @@ test "the deepest counts are told apart by their last piece" {
 }
 
 test "the deepest stamps and versions can be keys" {
-  stamps = [2, 3, 2].map(last => Stamp.parse("(1,0):" + deep_counts(last)))
+  stamps = [2, 3, 2].map(last => Stamp.parse("(1,0):" + deep_counts(50_000, last)))
   expect Set.of(stamps).size == 2 and Set.of(stamps.map(stamp => stamp.version())).size == 2
 }
 
 test "an event flattens the deepest counts, whether they lie in one piece or in many" {
-  var stamp = Stamp.parse(
-    each("1", "(1,".repeat(49_999) + "(1,0)" + ")".repeat(49_999)) + ":" + deep_counts(3)
-  )
+  portion = each("1", deep_counts(50_000, last: 0))  // The second owns all but its last piece.
+  var stamp = Stamp.parse(portion + ":" + deep_counts(50_000, last: 3))
   stamp.event()
   expect "{stamp.version()}" == "3"
 }
 
+fn deepest_replicas() -> (Replica<Int>, Replica<Int>) {
+  var first = json.decode<Replica<Int>>(`{"stamp":"` + deep_stamp(49_999) + `","records":{}}`)
+  second = first.fork()
+  (first, second)
+}
+
 test "the deepest replicas change, sync and read back" {
-  stamp = "(".repeat(49_999) + "1" + ",0)".repeat(49_999) + ":0"
-  var first = json.decode<Replica<Int>>(`{"stamp":"` + stamp + `","records":{}}`)
-  var second = first.fork()
+  var (first, second) = deepest_replicas()
   first.write("key", 1)
   theirs = second.write("key", 2)
   first.merge(json.decode<Snapshot<Int>>(json.encode(second.snapshot())))
@@ -100,9 +94,7 @@ test "the deepest replicas change, sync and read back" {
 }
 
 test "the deepest replicas sync by updates" {
-  stamp = "(".repeat(49_999) + "1" + ",0)".repeat(49_999) + ":0"
-  var first = json.decode<Replica<Int>>(`{"stamp":"` + stamp + `","records":{}}`)
-  var second = first.fork()
+  var (first, second) = deepest_replicas()
   early = first.write("key", 1)
   lost = first.update_since(second.version())
   first.write_over("key", 2, [])

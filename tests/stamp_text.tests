@@ -1,6 +1,9 @@
+// The text of stamps and versions, alone and as fields of what a user saves.
+
 import bytes { Bytes }
 import itc { ParseError, Stamp, Version }
 import json { Json }
+import ./helpers/deep { deep_counts }
 import ./helpers/formats { expect_refusal_if_cut_short }
 
 test "stamps are written as their two trees" {
@@ -82,8 +85,6 @@ test "a record that's cut short anywhere is refused, and never read as an older 
   expect_refusal_if_cut_short(saved)
 }
 
-fn deep_counts(levels: Size) -> Text { "(1,".repeat(levels) + "0" + ")".repeat(levels) }
-
 // Every piece has a count of its own, near the largest.
 fn wide_counts(levels: Size, first: Int = 0) -> Text {
   if levels == 0 { return "{Int.max_value() - first}" }
@@ -91,7 +92,7 @@ fn wide_counts(levels: Size, first: Int = 0) -> Text {
 }
 
 test "the deepest counts read back in every format, and so do very wide ones" {
-  counts = if each(true, false) { deep_counts(50_000) } else { wide_counts(14) }
+  counts = if each(true, false) { deep_counts(50_000, last: 0) } else { wide_counts(14) }
   saved = Saved { clock: Stamp.parse("(0,1):{counts}"), edited: Version.parse(counts) }
   expect "{saved.edited}" == counts and saved.clock.version() == saved.edited
   expect Version.read(counts) == saved.edited
@@ -100,7 +101,7 @@ test "the deepest counts read back in every format, and so do very wide ones" {
 }
 
 test "a tree that's one level too deep is refused" {
-  counts = deep_counts(50_001)
+  counts = deep_counts(50_001, last: 0)
   expect Version.parse(counts) fails ParseError { offset: 150_001, .. }
   expect Stamp.parse("1:{counts}") fails ParseError { offset: 150_003, .. }
   expect Stamp.parse("{counts}:0") fails ParseError { offset: 150_001, .. }
