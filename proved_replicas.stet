@@ -197,13 +197,13 @@ pub type Fleet {
   }
 
 // Whether each value is held exactly when its write was heard of, and no change that removed it.
-spec fn holds_just(held: Records<Int>, heard: Set<Int>, edits: [Edit]) -> Bool {
+spec fn holds_just(contents: Records<Int>, heard: Set<Int>, edits: [Edit]) -> Bool {
   opaque
 
   every key: Text {
     every version: Version {
       every value: Int {
-        (value_at(held, key, version) == value) == is_live(heard, edits, key, version, value)
+        (value_at(contents, key, version) == value) == is_live(heard, edits, key, version, value)
       }
     }
   }
@@ -659,10 +659,10 @@ proof fn changing_holds_just(
 }
 
 proof fn unheard_edit_changes_nothing(edits: [Edit], made: Edit) {
-  claim every held: Records<Int> {
+  claim every contents: Records<Int> {
     every heard: Set<Int> {
-      if holds_just(held, heard, edits) and not heard.has(edits.size) {
-        holds_just(held, heard, edits + [made])
+      if holds_just(contents, heard, edits) and not heard.has(edits.size) {
+        holds_just(contents, heard, edits + [made])
       }
     }
   }

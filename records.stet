@@ -4,6 +4,7 @@ must only panic explicitly
 
 import ./itc { Version }
 
+// One key's entries are called siblings.
 type Entries<T: Owned> = Map<Text, Map<Version, T>>
 
 pub type Records<V: Owned> = Entries<Held<V>>
@@ -12,7 +13,8 @@ pub type Records<V: Owned> = Entries<Held<V>>
 // merge would take it for one that was removed.
 pub type Abridged<V: Owned> = Entries<Held<V>?>
 
-// JSON can hold some types, such as a `T??`, as a record's field but not as a map's value.
+// Wraps one value, since JSON can hold some types, such as a `T??`, as a record's field but not as
+// a map's value. Apps record this name with their saved types, and wouldn't build if it changed.
 pub data Held<V: Owned> { value: V }
 
 // One of a key's values. Its version names it, in a change that removes it.
@@ -31,11 +33,15 @@ Diverged is Shown {
 
 // The claims are written in terms of this.
 pub spec fn value_at<V: Owned>(records: Records<V>, key: Str, version: Version) -> V? {
-  if records.get(key) is some(held) and held.get(version) is some(each) { each.value } else { none }
+  if records.get(key) is some(siblings) and siblings.get(version) is some(each) {
+    each.value
+  } else {
+    none
+  }
 }
 
 pub spec fn carried_at<V: Owned>(records: Abridged<V>, key: Str, version: Version) -> V? {
-  if records.get(key) is some(held) and held.get(version) is some(some(each)) {
+  if records.get(key) is some(siblings) and siblings.get(version) is some(some(each)) {
     each.value
   } else {
     none
@@ -43,11 +49,11 @@ pub spec fn carried_at<V: Owned>(records: Abridged<V>, key: Str, version: Versio
 }
 
 pub spec fn has_entry<T: Owned>(records: Entries<T>, key: Str, version: Version) -> Bool {
-  records.get(key) is some(held) and held.has(version)
+  records.get(key) is some(siblings) and siblings.has(version)
 }
 
 pub spec fn has_no_empty_key<T: Owned>(records: Entries<T>) -> Bool {
-  every _, held in records { held.size > 0 }
+  every _, siblings in records { siblings.size > 0 }
 }
 
 // Whether each key has a value, and each value's version is before or equal to the whole's.
@@ -59,6 +65,8 @@ pub spec fn is_valid<T: Owned>(records: Entries<T>, whole: Version) -> Bool {
   }
 }
 
+// Apps record this code with their saved types, so even renaming `held` would hold up their next
+// release.
 pub fn can_be_held<T: Owned>(records: Entries<T>, whole: Version) -> Bool {
   claim result == is_valid(records, whole)
 
@@ -72,8 +80,8 @@ pub fn can_be_held<T: Owned>(records: Entries<T>, whole: Version) -> Bool {
 pub fn values_of<V: Owned + Copy>(records: Records<V>, key: Str) -> List<Versioned<V>> {
   claim is_reading(result, records, key)
 
-  held = records.get(key) else return []
-  var values = held.map((version, each) => Versioned { value: each.value, version })
+  siblings = records.get(key) else return []
+  var values = siblings.map((version, each) => Versioned { value: each.value, version })
   if values.size > 1 { values.sort_by(each => each.version.text()) }
   prove every j in 0..values.size {
     every i in 0..j { values[i].version != values[j].version }
@@ -115,7 +123,7 @@ pub fn add<V: Owned>(edit records: Records<V>, key: Str, version: Version, take 
 pub fn holds<T: Owned>(records: Entries<T>, key: Str, version: Version) -> Bool {
   claim result == has_entry(records, key, version)
 
-  records.get(key) is some(held) and held.has(version)
+  records.get(key) is some(siblings) and siblings.has(version)
 }
 
 // Removes the key too, if that leaves it no value.
@@ -131,17 +139,17 @@ pub fn remove<V: Owned>(edit records: Records<V>, key: Str, versions: [Version])
 
   claim if has_no_empty_key(old records) { has_no_empty_key(records) }
 
-  edit held = records.get(key) else return
-  spec before = held
+  edit siblings = records.get(key) else return
+  spec before = siblings
   for at, version in versions {
     invariant every v: Version {
-      identical(held.get(v), if versions[..at].has(v) { none } else { before.get(v) })
+      identical(siblings.get(v), if versions[..at].has(v) { none } else { before.get(v) })
     }
 
-    _ = held.swap_remove(version)
+    _ = siblings.swap_remove(version)
   }
 
-  if held.is_empty() { _ = records.swap_remove(key) }
+  if siblings.is_empty() { _ = records.swap_remove(key) }
 }
 
 // Leaves out each value whose version is before or equal to `since`.
@@ -152,7 +160,7 @@ pub fn abridged<V: Owned + Copy>(records: Records<V>, since: Version) -> Abridge
   ceiling = since.as_ceiling()
   var out: Abridged<V> = Map()
   out.reserve(records.size)
-  for key, held in records {
+  for key, siblings in records {
     invariant if has_no_empty_key(records) { has_no_empty_key(out) }
     invariant every k: Text {
       every v: Version {
@@ -165,11 +173,11 @@ pub fn abridged<V: Owned + Copy>(records: Records<V>, since: Version) -> Abridge
     }
 
     var entries = Map<Version, Held<V>?>()
-    for version, each in held {
+    for version, each in siblings {
       invariant every v: Version {
-        entries.has(v) == (held.has(v) and not _rest.has(v))
+        entries.has(v) == (siblings.has(v) and not _rest.has(v))
           and if entries.get(v) is some(entry) {
-            identical(entry, if v.is_within(since) { none } else { held[v] })
+            identical(entry, if v.is_within(since) { none } else { siblings[v] })
           }
       }
 
@@ -209,7 +217,7 @@ pub fn merge<V: Owned + Copy>(
 
   drop_removed(edit ours, our_version, theirs, their_version)
   spec kept = ours
-  for key, held in theirs {
+  for key, siblings in theirs {
     invariant if has_no_empty_key(old ours) { has_no_empty_key(ours) }
     invariant every k: Text {
       every v: Version {
@@ -224,7 +232,7 @@ pub fn merge<V: Owned + Copy>(
       }
     }
 
-    add_unheard(edit ours, our_version, key, held)
+    add_unheard(edit ours, our_version, key, siblings)
   }
 }
 
@@ -239,7 +247,9 @@ pub fn leaves_out_news<V: Owned>(records: Abridged<V>, heard: Version) -> Bool {
   }
 
   records.any(
-    (_, held) => held.any((version, entry) => entry is none and not version.is_within(heard))
+    (_, siblings) => siblings.any(
+      (version, entry) => entry is none and not version.is_within(heard)
+    )
   )
 }
 
@@ -260,7 +270,7 @@ pub fn merge_abridged<V: Owned + Copy>(
 
   drop_removed(edit ours, our_version, theirs, their_version)
   spec kept = ours
-  for key, held in theirs {
+  for key, siblings in theirs {
     invariant if has_no_empty_key(old ours) { has_no_empty_key(ours) }
     invariant every k: Text {
       every v: Version {
@@ -278,7 +288,7 @@ pub fn merge_abridged<V: Owned + Copy>(
     }
 
     spec before = ours
-    for version, entry in held {
+    for version, entry in siblings {
       invariant if has_no_empty_key(old ours) { has_no_empty_key(ours) }
       invariant every k: Text {
         every v: Version {
@@ -287,7 +297,7 @@ pub fn merge_abridged<V: Owned + Copy>(
             if k == key
                 and not _rest.has(v)
                 and not v.is_within(our_version)
-                and held.get(v) is some(some(done)) {
+                and siblings.get(v) is some(some(done)) {
               done.value
             } else {
               value_at(before, k, v)
@@ -328,13 +338,15 @@ fn drop_removed<V: Owned, T: Owned>(
 
   if their_version.is_within(our_version) {
     keeps_all = ours.all(
-      (key, held) => held.all((version, _) => is_spared(key, version, theirs, their_version))
+      (key, siblings) => siblings.all(
+        (version, _) => is_spared(key, version, theirs, their_version)
+      )
     )
     if not keeps_all { fail Diverged {} }
     return
   }
 
-  for key, edit held in ours {
+  for key, edit siblings in ours {
     // The prover can find this by itself, but only after a long search.
     invariant every k: Text {
       every v: Version {
@@ -349,10 +361,10 @@ fn drop_removed<V: Owned, T: Owned>(
       }
     }
 
-    held.retain((version, _) => is_spared(key, version, theirs, their_version))
+    siblings.retain((version, _) => is_spared(key, version, theirs, their_version))
   }
 
-  ours.retain((_, held) => not held.is_empty())
+  ours.retain((_, siblings) => not siblings.is_empty())
 }
 
 fn is_spared<T: Owned>(
@@ -368,14 +380,14 @@ fn add_unheard<V: Owned + Copy>(
   edit ours: Records<V>,
   our_version: Version,
   key: Str,
-  held: Map<Version, Held<V>>,
+  siblings: Map<Version, Held<V>>,
 ) {
   claim if has_no_empty_key(old ours) { has_no_empty_key(ours) }
   claim every k: Text {
     every v: Version {
       identical(
         value_at(ours, k, v),
-        if k == key and not v.is_within(our_version) and held.get(v) is some(each) {
+        if k == key and not v.is_within(our_version) and siblings.get(v) is some(each) {
           each.value
         } else {
           value_at(old ours, k, v)
@@ -384,7 +396,7 @@ fn add_unheard<V: Owned + Copy>(
     }
   }
 
-  for version, each in held {
+  for version, each in siblings {
     invariant every k: Text {
       every v: Version {
         identical(
@@ -392,7 +404,7 @@ fn add_unheard<V: Owned + Copy>(
           if k == key
               and not _rest.has(v)
               and not v.is_within(our_version)
-              and held.get(v) is some(done) {
+              and siblings.get(v) is some(done) {
             done.value
           } else {
             value_at(old ours, k, v)

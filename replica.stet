@@ -123,15 +123,15 @@ pub fn Replica.conflicts(self) -> List<Text> {
   claim result.strictly_sorted((a, b) => a < b)
   claim every key: Text { result.has(key) == has_several(@records, key) }
 
-  prove every key, held in @records {
-    if held.size > 1 {
-      value_at(@records, key, held.key_at(0)) is not none
-        and value_at(@records, key, held.key_at(1)) is not none
-        and held.key_at(0) != held.key_at(1)
+  prove every key, siblings in @records {
+    if siblings.size > 1 {
+      value_at(@records, key, siblings.key_at(0)) is not none
+        and value_at(@records, key, siblings.key_at(1)) is not none
+        and siblings.key_at(0) != siblings.key_at(1)
     }
   }
 
-  @records.keys().filter(key => @records.get(key) is some(held) and held.size > 1).sorted()
+  @records.keys().filter(key => @records.get(key) is some(siblings) and siblings.size > 1).sorted()
 }
 
 // Puts the value in place of all that this replica holds under the key, and returns its version.
@@ -377,10 +377,10 @@ internal spec fn is_change<V: Owned>(
   }
 }
 
-spec fn has_several<V: Owned>(held: Records<V>, key: Str) -> Bool {
+spec fn has_several<V: Owned>(contents: Records<V>, key: Str) -> Bool {
   any a: Version {
     any b: Version {
-      a != b and value_at(held, key, a) is not none and value_at(held, key, b) is not none
+      a != b and value_at(contents, key, a) is not none and value_at(contents, key, b) is not none
     }
   }
 }
