@@ -2,6 +2,7 @@
 
 must only panic explicitly
 
+import type_parts { Optional }
 import ./itc { Version }
 
 // One key's entries are called siblings.
@@ -16,6 +17,26 @@ pub type Abridged<V: Owned> = Entries<Held<V>?>
 // Wraps one value, since JSON can hold some types, such as a `T??`, as a record's field but not as
 // a map's value. Apps record this name with their saved types, and wouldn't build if it changed.
 pub data Held<V: Owned> { value: V }
+
+// Lets one merge read both whole records and abridged ones.
+trait Entry: Owned {
+  type Value: Owned
+
+  // Returns the value, unless it's left out.
+  carried(self) -> read Self.Value?
+}
+
+pub Held<V: Owned> is Entry {
+  Value = V
+
+  fn carried(self) -> read V? { @value }
+}
+
+pub Optional<T: Entry> is Entry {
+  Value = T.Value
+
+  fn carried(self) -> read T.Value? { (try self).carried() }
+}
 
 // One of a key's values. Its version names it, in a change that removes it.
 pub data Versioned<V: Owned> { value: V, version: Version }
@@ -202,40 +223,6 @@ pub spec fn is_abridgment<V: Owned>(part: Abridged<V>, whole: Records<V>, since:
   }
 }
 
-// Each side has heard of just the writes that are within its version. So if it lacks a value that
-// it has heard of, that value was removed, and no marker is needed to say so.
-pub fn merge<V: Owned + Copy>(
-  edit ours: Records<V>,
-  our_version: Version,
-  theirs: Records<V>,
-  their_version: Version,
-) fails Diverged {
-  claim fails == is_diverged(old ours, our_version, theirs, their_version)
-  claim if fails { identical(ours, old ours) }
-  claim if succeeds { is_merge(ours, old ours, our_version, theirs, their_version) }
-  claim if has_no_empty_key(old ours) { has_no_empty_key(ours) }
-
-  drop_removed(edit ours, our_version, theirs, their_version)
-  spec kept = ours
-  for key, siblings in theirs {
-    invariant if has_no_empty_key(old ours) { has_no_empty_key(ours) }
-    invariant every k: Text {
-      every v: Version {
-        identical(
-          value_at(ours, k, v),
-          if not _rest.has(k) and not v.is_within(our_version) and holds(theirs, k, v) {
-            value_at(theirs, k, v)
-          } else {
-            value_at(kept, k, v)
-          },
-        )
-      }
-    }
-
-    add_unheard(edit ours, our_version, key, siblings)
-  }
-}
-
 // Whether a value is left out that someone at this version hasn't heard of.
 pub fn leaves_out_news<V: Owned>(records: Abridged<V>, heard: Version) -> Bool {
   claim result == any key: Text {
@@ -253,68 +240,10 @@ pub fn leaves_out_news<V: Owned>(records: Abridged<V>, heard: Version) -> Bool {
   )
 }
 
-// `merge` only reads the values that are news, so this does the same if none of those is left out.
-pub fn merge_abridged<V: Owned + Copy>(
-  edit ours: Records<V>,
-  our_version: Version,
-  theirs: Abridged<V>,
-  their_version: Version,
-) fails Diverged {
-  claim fails == is_diverged(old ours, our_version, theirs, their_version)
-  claim if fails { identical(ours, old ours) }
-  claim if succeeds {
-    is_abridged_merge(ours, old ours, our_version, theirs, their_version)
-  }
-
-  claim if has_no_empty_key(old ours) { has_no_empty_key(ours) }
-
-  drop_removed(edit ours, our_version, theirs, their_version)
-  spec kept = ours
-  for key, siblings in theirs {
-    invariant if has_no_empty_key(old ours) { has_no_empty_key(ours) }
-    invariant every k: Text {
-      every v: Version {
-        identical(
-          value_at(ours, k, v),
-          if not _rest.has(k)
-              and not v.is_within(our_version)
-              and carried_at(theirs, k, v) is not none {
-            carried_at(theirs, k, v)
-          } else {
-            value_at(kept, k, v)
-          },
-        )
-      }
-    }
-
-    spec before = ours
-    for version, entry in siblings {
-      invariant if has_no_empty_key(old ours) { has_no_empty_key(ours) }
-      invariant every k: Text {
-        every v: Version {
-          identical(
-            value_at(ours, k, v),
-            if k == key
-                and not _rest.has(v)
-                and not v.is_within(our_version)
-                and siblings.get(v) is some(some(done)) {
-              done.value
-            } else {
-              value_at(before, k, v)
-            },
-          )
-        }
-      }
-
-      if entry is some(each) and not version.is_within(our_version) {
-        add(edit ours, key, version, each.value)
-      }
-    }
-  }
-}
-
-// Drops what they have heard of and lack. Only a side that has some news can know of a removal.
-fn drop_removed<V: Owned, T: Owned>(
+// Each side has heard of just the writes that are within its version. So if it lacks a value that
+// it has heard of, that value was removed, and no marker is needed to say so. Only their values
+// that are news are read, so the others may be left out.
+pub fn merge<V: Owned + Copy, T: Entry of V>(
   edit ours: Records<V>,
   our_version: Version,
   theirs: Entries<T>,
@@ -325,6 +254,51 @@ fn drop_removed<V: Owned, T: Owned>(
   claim if has_no_empty_key(old ours) { has_no_empty_key(ours) }
   claim fails or every k: Text {
     every v: Version {
+      identical(value_at(ours, k, v), match offered_at(theirs, k, v) {
+        some(value) if not v.is_within(our_version) => value
+        none if not has_entry(theirs, k, v) and v.is_within(their_version) => none
+        else => value_at(old ours, k, v)
+      })
+    }
+  }
+
+  // Every removal is an event, so only a side that has some news can know of one.
+  has_news = not their_version.is_within(our_version)
+  if not has_news and would_drop_any(ours, theirs, their_version) { fail Diverged {} }
+  if has_news { drop_removed(edit ours, theirs, their_version) }
+  add_unheard(edit ours, our_version, theirs)
+}
+
+// Whether they have heard of the value's write, and yet lack it.
+fn was_removed<T: Owned>(
+  key: Str,
+  version: Version,
+  theirs: Entries<T>,
+  their_version: Version,
+) -> Bool {
+  not holds(theirs, key, version) and version.is_within(their_version)
+}
+
+fn would_drop_any<V: Owned, T: Owned>(
+  ours: Records<V>,
+  theirs: Entries<T>,
+  their_version: Version,
+) -> Bool {
+  ours.any(
+    (key, siblings) => siblings.any(
+      (version, _) => was_removed(key, version, theirs, their_version)
+    )
+  )
+}
+
+fn drop_removed<V: Owned, T: Owned>(
+  edit ours: Records<V>,
+  theirs: Entries<T>,
+  their_version: Version,
+) {
+  claim has_no_empty_key(ours)
+  claim every k: Text {
+    every v: Version {
       identical(
         value_at(ours, k, v),
         if v.is_within(their_version) and not has_entry(theirs, k, v) {
@@ -334,16 +308,6 @@ fn drop_removed<V: Owned, T: Owned>(
         },
       )
     }
-  }
-
-  if their_version.is_within(our_version) {
-    keeps_all = ours.all(
-      (key, siblings) => siblings.all(
-        (version, _) => is_spared(key, version, theirs, their_version)
-      )
-    )
-    if not keeps_all { fail Diverged {} }
-    return
   }
 
   for key, edit siblings in ours {
@@ -361,34 +325,24 @@ fn drop_removed<V: Owned, T: Owned>(
       }
     }
 
-    siblings.retain((version, _) => is_spared(key, version, theirs, their_version))
+    siblings.retain((version, _) => not was_removed(key, version, theirs, their_version))
   }
 
   ours.retain((_, siblings) => not siblings.is_empty())
 }
 
-fn is_spared<T: Owned>(
-  key: Str,
-  version: Version,
-  theirs: Entries<T>,
-  their_version: Version,
-) -> Bool {
-  holds(theirs, key, version) or not version.is_within(their_version)
-}
-
-fn add_unheard<V: Owned + Copy>(
+fn add_unheard<V: Owned + Copy, T: Entry of V>(
   edit ours: Records<V>,
   our_version: Version,
-  key: Str,
-  siblings: Map<Version, Held<V>>,
+  theirs: Entries<T>,
 ) {
   claim if has_no_empty_key(old ours) { has_no_empty_key(ours) }
   claim every k: Text {
     every v: Version {
       identical(
         value_at(ours, k, v),
-        if k == key and not v.is_within(our_version) and siblings.get(v) is some(each) {
-          each.value
+        if not v.is_within(our_version) and offered_at(theirs, k, v) is some(value) {
+          value
         } else {
           value_at(old ours, k, v)
         },
@@ -396,16 +350,16 @@ fn add_unheard<V: Owned + Copy>(
     }
   }
 
-  for version, each in siblings {
+  for key, siblings in theirs {
+    invariant if has_no_empty_key(old ours) { has_no_empty_key(ours) }
     invariant every k: Text {
       every v: Version {
         identical(
           value_at(ours, k, v),
-          if k == key
-              and not _rest.has(v)
+          if not _rest.has(k)
               and not v.is_within(our_version)
-              and siblings.get(v) is some(done) {
-            done.value
+              and offered_at(theirs, k, v) is some(value) {
+            value
           } else {
             value_at(old ours, k, v)
           },
@@ -413,7 +367,39 @@ fn add_unheard<V: Owned + Copy>(
       }
     }
 
-    if not version.is_within(our_version) { add(edit ours, key, version, each.value) }
+    spec before = ours
+    for version, entry in siblings {
+      invariant if has_no_empty_key(old ours) { has_no_empty_key(ours) }
+      invariant every k: Text {
+        every v: Version {
+          identical(
+            value_at(ours, k, v),
+            if k == key
+                and not _rest.has(v)
+                and not v.is_within(our_version)
+                and offered_at(theirs, k, v) is some(value) {
+              value
+            } else {
+              value_at(before, k, v)
+            },
+          )
+        }
+      }
+
+      if entry.carried() is some(value) and not version.is_within(our_version) {
+        add(edit ours, key, version, value)
+      }
+    }
+  }
+}
+
+// What a merge finds in their records. Replicas' claims don't rely on this, and check it against
+// `value_at` and `carried_at`.
+pub spec fn offered_at<T: Entry>(records: Entries<T>, key: Str, version: Version) -> T.Value? {
+  if records.get(key) is some(siblings) and siblings.get(version) is some(entry) {
+    entry.carried()
+  } else {
+    none
   }
 }
 

@@ -303,7 +303,7 @@ pub fn Replica.merge_update<V: Owned + Copy>(edit self, update: Update<V>)
   earlier = @stamp.version()
   if records.leaves_out_news(update.records, earlier) { fail MissingValues {} }
 
-  records.merge_abridged(edit @records, earlier, update.records, update.version)
+  records.merge(edit @records, earlier, update.records, update.version)
   @stamp = stamp
 }
 
