@@ -231,6 +231,8 @@ pub fn Replica.snapshot<V: Owned + Copy>(self) -> Snapshot<V> {
 pub fn Snapshot.version(self) -> Version { @version }
 
 // Hears of all that the snapshot's maker had, including what it removed. This isn't an event.
+// It fails with `VersionAhead` if the snapshot is ahead in this replica's own portion, and
+// otherwise with `Diverged` if the snapshot has no news and yet would remove a value.
 pub fn Replica.merge<V: Owned + Copy>(edit self, snapshot: Snapshot<V>)
     fails VersionAhead | Diverged {
   spec observed = after_observing(old @stamp, snapshot.version)
@@ -252,6 +254,8 @@ pub fn Replica.merge<V: Owned + Copy>(edit self, snapshot: Snapshot<V>)
       )
   }
 
+  // The stamp has to refuse first, but mustn't change until the records have accepted too, and
+  // they're merged by its earlier version. So it's a copy that observes.
   var stamp = copy @stamp
   stamp.observe(snapshot.version)
   records.merge(edit @records, @stamp.version(), snapshot.records, snapshot.version)
@@ -269,8 +273,9 @@ pub fn Replica.update_since<V: Owned + Copy>(self, version: Version) -> Update<V
 // Returns what the update's maker had heard of.
 pub fn Update.version(self) -> Version { @version }
 
-// Does what merging the whole snapshot would have, unless that would have brought a value that the
-// update leaves out. An update since this replica's own version never leaves one out.
+// Does what merging the whole snapshot would have, including failing with `VersionAhead` or
+// `Diverged`. But if that would have brought a value that the update leaves out, it fails with
+// `MissingValues`. That never happens to an update since this replica's own version.
 pub fn Replica.merge_update<V: Owned + Copy>(edit self, update: Update<V>)
     fails VersionAhead | MissingValues | Diverged {
   spec observed = after_observing(old @stamp, update.version)
@@ -295,7 +300,8 @@ pub fn Replica.merge_update<V: Owned + Copy>(edit self, update: Update<V>)
       )
   }
 
-  // An old copy has to be told that first, since no other update would help it.
+  // An old copy has to be told that first, since no other update would help it. As in `merge`, the
+  // stamp is copied so that a later refusal leaves it as it was.
   var stamp = copy @stamp
   stamp.observe(update.version)
 
@@ -308,7 +314,8 @@ pub fn Replica.merge_update<V: Owned + Copy>(edit self, update: Update<V>)
 }
 
 // Takes over the other replica's portion, and merges its values. That retires the other replica,
-// which mustn't be used again.
+// which mustn't be used again. It fails with `Overlap` if their portions overlap, and otherwise
+// with `Diverged` if the other has no news and yet would remove a value.
 pub fn Replica.join<V: Owned + Copy>(edit self, other: Replica<V>) fails Overlap | Diverged {
   spec joined = after_joining(old @stamp, other.stamp)
 
@@ -329,6 +336,7 @@ pub fn Replica.join<V: Owned + Copy>(edit self, other: Replica<V>) fails Overlap
       )
   }
 
+  // As in `merge`, the stamp is copied so that `Diverged` leaves it as it was.
   var stamp = copy @stamp
   stamp.join(other.stamp)
   records.merge(edit @records, @stamp.version(), other.records, other.version())
