@@ -25,7 +25,7 @@ pub fn Ceiling.new(counts: History) -> Ceiling {
   claim result.tree == counts.tree()
 
   view = counts.view()
-  var summaries = List.filled(view.size(), Summary { lowest: 0, end: 0 })
+  var summaries = List.filled(view.node_count(), Summary { lowest: 0, end: 0 })
   for at in reverse 0..summaries.size {
     invariant every i in at..summaries.size { summaries[i].is_of(view.tree, i) }
 

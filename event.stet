@@ -40,7 +40,7 @@ pub inline fn advanced(portion: Portion, history: History) -> History fails Coun
 
   var best: Growth? = none
   var out = simplified(portion, history, edit best)
-  if out.nodes.size == history.view().size() {
+  if out.nodes.size == history.view().node_count() {
     proof growing.grows_by_grafting(portion.tree(), history.tree(), 0)
     growth = best else fail CountExhausted {}
     out.replace_leaf(growth.at, growth.subtree.view())
@@ -69,7 +69,7 @@ fn simplified(portion: Portion, history: History, edit best: Growth?) -> Builder
   claim as_graft(best) == cheapest_in(portion.tree(), history.tree(), 0)
 
   var owned = portion.cursor(), counts = history.cursor()
-  var out = Builder<Count>.new(history.view().size()), owned_lefts = List<Bool>()
+  var out = Builder<Count>.new(history.view().node_count()), owned_lefts = List<Bool>()
   while not owned.is_done() {
     invariant Rising { draft: out.draft, owned_lefts }.completed(owned.pending, counts.pending)
       == model.simplified(portion.tree(), history.tree())
@@ -165,7 +165,10 @@ fn offer_growth(edit best: Growth?, part: View<Bool>, at: Size, count: Count) {
   claim as_graft(best) == cheaper(as_graft(old best), cheapest_in(part.tree, :flat(count), at))
 
   subtree = grown_leaf(part, count) else return
-  if best is some(rival) and rival.subtree.view().size() < subtree.view().size() { return }
+  if best is some(rival) and rival.subtree.view().node_count() < subtree.view().node_count() {
+    return
+  }
+
   best = Growth { at, subtree }
 }
 

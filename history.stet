@@ -79,7 +79,7 @@ pub inline fn merged(history: History, other: History) -> History {
   }
 
   var ours = history.cursor(), theirs = other.cursor()
-  var out = Builder<Count>.new(history.view().size() + other.view().size())
+  var out = Builder<Count>.new(history.view().node_count() + other.view().node_count())
   while not ours.is_done() {
     invariant ours.pending.count() == theirs.pending.count()
     invariant out.draft.completed(each_merged(ours.pending, theirs.pending))

@@ -85,7 +85,7 @@ pub fn Packed.view(self) -> View<T> {
 }
 
 // How many nodes the tree has.
-pub fn View.size(self) -> Size {
+pub fn View.node_count(self) -> Size {
   claim result == @tree.node_count()
 
   1 + @below.size
@@ -118,7 +118,7 @@ pub spec fn Cursor.work(self) -> Int {
 
 pub fn View.cursor(take self) -> Cursor<T> {
   claim result.pending == :more(@tree, :empty) and result.at == 0 and result.repeats == 0
-  claim result.work() == 4 * @size()
+  claim result.work() == 4 * @node_count()
 
   Cursor { node: @top, below: @below, pending: proof_only(:more(@tree, :empty)) }
 }

@@ -23,7 +23,7 @@ pub fn divided(portion: Portion, levels: Size) -> (Portion, Portion)? {
   }
 
   whole = portion.view()
-  end = whole.size()
+  end = whole.node_count()
   proof paint.painting_divides(whole.tree, 0, end)
   if find_cut(whole) is some(cut) {
     return (
@@ -33,7 +33,7 @@ pub fn divided(portion: Portion, levels: Size) -> (Portion, Portion)? {
   }
 
   // The tree of a single piece has a branch and a leaf for each level, and the piece itself.
-  if whole.size() > 2 * levels { return none }
+  if whole.node_count() > 2 * levels { return none }
   (painted(whole, 0, end, (true, false), false), painted(whole, 0, end, (false, true), false))
 }
 
@@ -76,7 +76,7 @@ pub fn painted<T: Plain + Equal>(
 ) -> Packed<T> {
   claim result.tree() == painting(portion.tree, 0, start, end, inside, outside)
 
-  var cursor = portion.cursor(), out = Builder<T>.new(portion.size() + 2)
+  var cursor = portion.cursor(), out = Builder<T>.new(portion.node_count() + 2)
   while not cursor.is_done() {
     invariant cursor.repeats == 0
     invariant out.draft.completed(
@@ -110,7 +110,7 @@ pub fn united(portion: Portion, other: Portion) -> Portion? {
   claim if result is some(whole) { model.united(portion.tree(), other.tree()) == whole.tree() }
 
   var ours = portion.cursor(), theirs = other.cursor()
-  var out = Builder<Bool>.new(portion.view().size() + other.view().size())
+  var out = Builder<Bool>.new(portion.view().node_count() + other.view().node_count())
   while not ours.is_done() {
     invariant ours.pending.count() == theirs.pending.count() == out.draft.gaps()
     invariant model.united(portion.tree(), other.tree())
