@@ -6,7 +6,7 @@ must only panic explicitly
 import ./history { History }
 import ./model/event as model
 import ./model/growth as growing {
-  Graft, Piece, cheaper, cheapest_after, cheapest_in, largest_after, largest_in,
+  Piece, cheaper, cheapest_after, cheapest_in, largest_after, largest_in,
 }
 import ./model/history as histories { Count }
 import ./model/layout { nodes_of }
@@ -38,12 +38,14 @@ pub inline fn advanced(portion: Portion, history: History) -> History fails Coun
     return grown_leaf(portion.view(), count) else fail CountExhausted {}
   }
 
-  var best: Growth? = none
-  var out = simplified(portion, history, edit best)
+  var (out, cheapest) = simplify_and_find_graft(portion, history)
+
+  // Simplifying either makes the tree smaller or changes nothing, as `model.simplified` claims. So
+  // if no node has gone, no count has risen, and a graft has to raise one.
   if out.nodes.size == history.view().node_count() {
     proof growing.grows_by_grafting(portion.tree(), history.tree(), 0)
-    growth = best else fail CountExhausted {}
-    out.replace_leaf(growth.at, growth.subtree.view())
+    graft = cheapest else fail CountExhausted {}
+    out.replace_leaf(graft.at, graft.subtree.view())
   }
 
   out.finish()
@@ -61,20 +63,18 @@ inline fn advanced_pair(owns: (Bool, Bool), counts: (Count, Count)) -> History
 }
 
 // Raises counts in the portion wherever that lets two pieces become one. In case none can, it finds
-// the best way to grow as it goes, since a second walk would double the time for a wide history.
-fn simplified(portion: Portion, history: History, edit best: Growth?) -> Builder<Count> {
-  proved require best is none
+// the cheapest graft as it goes, since a second walk would double the time for a wide history.
+fn simplify_and_find_graft(portion: Portion, history: History) -> (Builder<Count>, Graft?) {
+  claim result.0.draft == :done(model.simplified(portion.tree(), history.tree()))
+  claim model_graft(result.1) == cheapest_in(portion.tree(), history.tree(), 0)
 
-  claim result.draft == :done(model.simplified(portion.tree(), history.tree()))
-  claim as_graft(best) == cheapest_in(portion.tree(), history.tree(), 0)
-
-  var owned = portion.cursor(), counts = history.cursor()
+  var owned = portion.cursor(), counts = history.cursor(), best: Graft? = none
   var out = Builder<Count>.new(history.view().node_count()), owned_lefts = List<Bool>()
   while not owned.is_done() {
     invariant Rising { draft: out.draft, owned_lefts }.completed(owned.pending, counts.pending)
       == model.simplified(portion.tree(), history.tree())
     invariant counts.repeats == 0
-    invariant cheapest_after(as_graft(best), owned.pending, counts.pending, counts.at)
+    invariant cheapest_after(model_graft(best), owned.pending, counts.pending, counts.at)
       == cheapest_in(portion.tree(), history.tree(), 0)
     invariant owned.work() <= 4 * portion.tree().node_count()
       and counts.work() <= 4 * history.tree().node_count()
@@ -82,7 +82,7 @@ fn simplified(portion: Portion, history: History, edit best: Growth?) -> Builder
 
     if owned.node is :branch and counts.node is :branch {
       proof rising.settles_by_halves(out.draft.path(), owned_lefts, owned.pending, counts.pending)
-      proof growing.cheapest_by_halves(as_graft(best), owned.pending, counts.pending, counts.at)
+      proof growing.cheapest_by_halves(model_graft(best), owned.pending, counts.pending, counts.at)
       out.add_branch()
       owned.enter()
       counts.enter()
@@ -91,9 +91,9 @@ fn simplified(portion: Portion, history: History, edit best: Growth?) -> Builder
 
     part = owned.pass()
     spec offered =
-      cheaper(as_graft(best), cheapest_in(part.tree, counts.pending.first(), counts.at))
-    if counts.node is :leaf(count) { offer_growth(edit best, part, counts.at, count) }
-    prove as_graft(best) == offered
+      cheaper(model_graft(best), cheapest_in(part.tree, counts.pending.first(), counts.at))
+    if counts.node is :leaf(count) { offer_graft(edit best, part, counts.at, count) }
+    prove model_graft(best) == offered
     subtree = counts.pass()
     is_owned = part.top is :leaf(true)
     spec goal =
@@ -108,7 +108,7 @@ fn simplified(portion: Portion, history: History, edit best: Growth?) -> Builder
     prove Rising { draft: out.draft, owned_lefts } == goal
   }
 
-  out
+  (out, best)
 }
 
 // Adds a leaf, and makes it one with the leaf to its left if the lower of them is wholly owned, and
@@ -154,22 +154,27 @@ fn highest(counts: View<Count>) -> Count {
 }
 
 // What takes the place of the leaf at that index, when one of its pieces is raised by 1.
-type Growth { at: Size, subtree: History }
+type Graft { at: Size, subtree: History }
 
-spec fn as_graft(growth: Growth?) -> Graft? {
-  if growth is some(found) { Graft { at: found.at, subtree: found.subtree.tree() } } else { none }
+spec fn model_graft(graft: Graft?) -> growing.Graft? {
+  if graft is some(found) {
+    growing.Graft { at: found.at, subtree: found.subtree.tree() }
+  } else {
+    none
+  }
 }
 
-// The best growth is the one that needs the fewest new branches, and of those the furthest right.
-fn offer_growth(edit best: Growth?, part: View<Bool>, at: Size, count: Count) {
-  claim as_graft(best) == cheaper(as_graft(old best), cheapest_in(part.tree, :flat(count), at))
+// The cheapest graft is the one with the fewest new branches, and of those the furthest right.
+fn offer_graft(edit best: Graft?, part: View<Bool>, at: Size, count: Count) {
+  claim model_graft(best)
+    == cheaper(model_graft(old best), cheapest_in(part.tree, :flat(count), at))
 
   subtree = grown_leaf(part, count) else return
   if best is some(rival) and rival.subtree.view().node_count() < subtree.view().node_count() {
     return
   }
 
-  best = Growth { at, subtree }
+  best = Graft { at, subtree }
 }
 
 // Returns what a leaf becomes when the largest piece that's owned of it is raised by 1.
@@ -197,7 +202,7 @@ fn largest_piece(portion: View<Bool>) -> Size? {
   while levels.pop() is some(level) {
     invariant cursor.repeats == 0 and levels.size == cursor.pending.count()
     invariant every each in levels { each <= cursor.at }
-    invariant largest_after(as_piece(best), cursor.pending, cursor.at, levels)
+    invariant largest_after(model_piece(best), cursor.pending, cursor.at, levels)
       == largest_in(portion.tree, 0, 0)
     decreases cursor.work()
 
@@ -213,6 +218,6 @@ fn largest_piece(portion: View<Bool>) -> Size? {
   (try best).0
 }
 
-spec fn as_piece(piece: (Int, Int)?) -> Piece? {
+spec fn model_piece(piece: (Int, Int)?) -> Piece? {
   if piece is some((at, level)) { Piece { at, level } } else { none }
 }

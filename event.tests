@@ -3,8 +3,8 @@ import ./tests/helpers/trees { counts, owned, written }
 const largest = Int.max_value()
 
 fn simpler(portion: Str, history: Str) -> Text {
-  var best: Growth? = none
-  written(simplified(owned(portion), counts(history), edit best).finish())
+  (simplest, _) = simplify_and_find_graft(owned(portion), counts(history))
+  written(simplest.finish())
 }
 
 fn later(portion: Str, history: Str) -> Text { written(advanced(owned(portion), counts(history))) }
