@@ -368,7 +368,7 @@ These hold for all replicas, snapshots and updates.
 - Saving takes two steps, and each can be undone exactly: copying a replica, snapshot or update into a plain record, and writing that as JSON or bytes. The two together are only tested.
 - Every call ends, and none panics unless memory runs out. That includes `==`, saving, and reading any text or bytes.
 
-These hold among any number of replicas that follow "Using it safely", even if snapshots and updates are lost, late or repeated (`Fleet` in proved_replicas.stet).
+These hold among any number of replicas that follow "Using it safely", even if snapshots and updates are lost, late or repeated (`Fleet` in proved/fleet.stet).
 - Each holds a value exactly when it has heard of its write, and of no change that removed it. So no write is thrown away unless a device that held it changed its key, and no late snapshot or update brings a removed value back.
 - Those with equal versions give the same answers to `get`, `keys` and `conflicts`.
 - No write, deletion, snapshot or join is ever refused.

@@ -1,7 +1,7 @@
-// Laws about several calls. This file has no "pub module" line, so the package's users can't import
-// it.
+// Laws about several calls. This file has those about stamps, and its parts have those about saving
+// and about replicas. It has no "pub module" line, so the package's users can't import it.
 
-part proved_replicas
+part proved/saving, proved/replica_calls, proved/fleet, proved/fleet_lemmas
 
 import bytes { Bytes }
 import json { Json }
@@ -57,25 +57,6 @@ pub fn recovery_carries_on(old_copy: Stamp, newest: Version) -> Bool {
   stamp.observe(newest)
   stamp.event() catch _ { return true }
   stamp.version().compare(newest) == :after
-}
-
-// Whatever is written reads back as the same value, however large it is.
-pub proof fn stamp_reads_back(stamp: Stamp) {
-  claim Stamp.parse("{stamp}") == stamp
-  claim Stamp.read("{stamp}") == stamp
-}
-
-pub proof fn version_reads_back(version: Version) {
-  claim Version.parse("{version}") == version
-  claim Version.read("{version}") == version
-}
-
-// So do the fields of a record that a user saves or sends.
-pub data Saved is Json, Bytes { stamp: Stamp, version: Version }
-
-pub proof fn fields_read_back(saved: Saved) {
-  claim json.try_decode<Saved>(json.encode(saved)) == saved
-  claim bytes.try_decode<Saved>(bytes.encode(saved)) == saved
 }
 
 pub type Call =
