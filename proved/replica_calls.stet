@@ -26,11 +26,7 @@ pub type ReplicaCall =
   | decode_json(Text)
   | decode_bytes(List<u8>)
 
-// This is `every_call_ends` for replicas, including those that were read from outside.
-pub fn every_replica_call_ends(edit replica: Replica<Int>, call: ReplicaCall) {
-  claim never panics
-  claim terminates
-
+fn make_call(edit replica: Replica<Int>, call: ReplicaCall) {
   match call {
     :seed => replica = Replica.seed()
     :fork => _ = replica.fork()
@@ -56,6 +52,14 @@ pub fn every_replica_call_ends(edit replica: Replica<Int>, call: ReplicaCall) {
   }
 }
 
+// This is `every_call_ends` for replicas, including those that were read from outside.
+pub fn every_replica_call_ends(edit replica: Replica<Int>, call: ReplicaCall) {
+  claim never panics
+  claim terminates
+
+  make_call(edit replica, call)
+}
+
 // A value only goes when its replica makes a change or hears of a new one. This holds whatever the
 // call is given, even something false, or from an old copy or another seed.
 pub fn only_news_removes_values(edit replica: Replica<Int>, call: ReplicaCall) {
@@ -73,7 +77,7 @@ pub fn only_news_removes_values(edit replica: Replica<Int>, call: ReplicaCall) {
     }
   }
 
-  every_replica_call_ends(edit replica, call)
+  make_call(edit replica, call)
 }
 
 // An update does what the whole snapshot would have, unless it lacks one of the values that the
