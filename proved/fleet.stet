@@ -104,22 +104,14 @@ pub fn Fleet.receive(edit self, who: Size, which: Size) {
 
   claim succeeds
 
-  spec earlier = self
-  proof snapshots_never_diverge(self, who, which)
+  spec ours = @replica_side(who)
+  spec theirs = @snapshot_side(which)
+  proof versions_tell_what_was_heard(self)
+  proof old_news_removes_nothing(ours, theirs, @edits)
   @network.receive(who, which)
   @replicas[who].merge(@snapshots[which])
-  proof versions_tell_what_was_heard(earlier)
-  proof merging_holds_just(
-    @replicas[who].contents(),
-    @network.participants[who].heard,
-    earlier.replicas[who].contents(),
-    earlier.replicas[who].version(),
-    earlier.network.participants[who].heard,
-    @snapshots[which].contents(),
-    @snapshots[which].version(),
-    @network.messages[which].heard,
-    @edits,
-  )
+  spec merged = side_of(@replicas[who], @network.participants[who])
+  proof merging_holds_just(merged, ours, theirs, @edits)
 }
 
 // Delivers an update in place of a snapshot, made by that snapshot's maker since any version at
@@ -138,22 +130,14 @@ pub fn Fleet.receive_update(
   claim never (fails Diverged)
   claim if since.is_within(old @replicas[who].version()) { succeeds }
 
+  spec ours = @replica_side(who)
+  spec theirs = @snapshot_side(which)
+  proof versions_tell_what_was_heard(self)
+  proof old_news_removes_nothing(ours, theirs, @edits)
   var network = copy @network, receiver = copy @replicas[who]
   network.receive(who, which)
-  proof snapshots_never_diverge(self, who, which)
   merge_update_from(edit receiver, maker, since)
-  proof versions_tell_what_was_heard(self)
-  proof merging_holds_just(
-    receiver.contents(),
-    network.participants[who].heard,
-    @replicas[who].contents(),
-    @replicas[who].version(),
-    @network.participants[who].heard,
-    @snapshots[which].contents(),
-    @snapshots[which].version(),
-    @network.messages[which].heard,
-    @edits,
-  )
+  proof merging_holds_just(side_of(receiver, network.participants[who]), ours, theirs, @edits)
   @network = network
   @replicas[who] = receiver
 }
@@ -164,31 +148,17 @@ pub fn Fleet.retire(edit self, who: Size, heir: Size) {
 
   claim succeeds
 
-  spec earlier = self
+  spec ours = @replica_side(heir)
+  spec theirs = @replica_side(who)
+  proof versions_tell_what_was_heard(self)
+  proof old_news_removes_nothing(ours, theirs, @edits)
   @network.retire(who, heir)
   var joined = copy @replicas[heir]
-  proof versions_tell_what_was_heard(earlier)
-  proof old_news_removes_nothing(
-    @replicas[heir].contents(),
-    @replicas[heir].version(),
-    earlier.network.participants[heir].heard,
-    @replicas[who].contents(),
-    @replicas[who].version(),
-    earlier.network.participants[who].heard,
-    @edits,
-  )
   joined.join(@replicas[who])
-  proof merging_holds_just(
-    joined.contents(),
-    @network.participants[if heir == @network.participants.size { who } else { heir }].heard,
-    @replicas[heir].contents(),
-    @replicas[heir].version(),
-    earlier.network.participants[heir].heard,
-    @replicas[who].contents(),
-    @replicas[who].version(),
-    earlier.network.participants[who].heard,
-    @edits,
-  )
+
+  // If the heir was the network's last participant, it has moved into the gap.
+  spec heir_at = if heir == @network.participants.size { who } else { heir }
+  proof merging_holds_just(side_of(joined, @network.participants[heir_at]), ours, theirs, @edits)
   @replicas[heir] = joined
   _ = @replicas.swap_remove(who)
 }
@@ -212,13 +182,8 @@ pub fn Fleet.change(edit self, who: Size, key: Text, value: Int?, names: List<Ve
   if maker.version() != before.version() {
     made = Edit { key, value, names, before, version: maker.version() }
     proof versions_tell_what_was_heard(self)
-    proof changing_holds_just(
-      maker.contents(),
-      network.participants[who].heard,
-      @network.participants[who].heard,
-      @edits,
-      made,
-    )
+    spec after = side_of(maker, network.participants[who])
+    proof changing_holds_just(after, @replica_side(who), @edits, made)
     prove every each in @network.participants { not each.heard.has(@edits.size) }
     prove every each in @network.messages { not each.heard.has(@edits.size) }
     proof unheard_edit_changes_nothing(@edits, made)
@@ -241,8 +206,7 @@ pub fn equal_versions_read_alike(fleet: Fleet, one: Size, other: Size, key: Text
   conflicts = (a.conflicts(), b.conflicts())
   proof {
     versions_tell_what_was_heard(fleet)
-    spec devices = fleet.network.participants
-    equal_versions_hold_alike(a, devices[one].heard, b, devices[other].heard, fleet.edits)
+    equal_versions_hold_alike(fleet.replica_side(one), fleet.replica_side(other), fleet.edits)
     readings_agree(values.0, values.1, a.contents(), b.contents(), key)
     listings_agree(keys.0, keys.1)
     listings_agree(conflicts.0, conflicts.1)
@@ -270,10 +234,8 @@ pub proof fn no_write_is_lost_unseen(fleet: Fleet, who: Size, which: Size) {
 
   // The comparison in the claim means that the device has heard of the write.
   versions_tell_what_was_heard(fleet)
-  spec heard = fleet.network.participants[who].heard
-  if heard.has(which) {
-    write_is_held(fleet.replicas[who], heard, fleet.edits, which)
-  }
+  spec side = fleet.replica_side(who)
+  if side.heard.has(which) { write_is_held(side, fleet.edits, which) }
 }
 
 // No late snapshot or update brings a value back to a device that has heard of its removal.
@@ -289,8 +251,6 @@ pub proof fn no_removal_is_undone(fleet: Fleet, who: Size, which: Size) {
   }
 
   versions_tell_what_was_heard(fleet)
-  spec heard = fleet.network.participants[who].heard
-  if heard.has(which) {
-    removed_are_gone(fleet.replicas[who], heard, fleet.edits, which)
-  }
+  spec side = fleet.replica_side(who)
+  if side.heard.has(which) { removed_are_gone(side, fleet.edits, which) }
 }
