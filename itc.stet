@@ -9,7 +9,7 @@
 //     expect laptop.conflicts() == ["title"]
 //
 // A Stamp is the bare clock. To observe a version is to hear of every change before it, so data
-// that's sent a record at a time can be lost (README.md).
+// that's sent a record at a time can be lost (docs/stamps.md).
 //
 //     var laptop = Stamp.seed()  // Do this once, for the first participant.
 //     var phone = laptop.fork()

@@ -1,4 +1,4 @@
-// README.md's way to hand over a replica. test/readme.sh checks that the two are the same.
+// How to hand over a replica. test/docs.sh checks that docs/handover.md shows the same program.
 
 import itc { Replica }
 import json { Json }

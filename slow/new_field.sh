@@ -1,6 +1,6 @@
 #!/bin/sh
 # Adds an optional field to the notes of an app that has recorded its saved types, and checks that
-# after README.md's steps the app builds, and reads what it saved before.
+# after the steps in docs/new-field.md the app builds, and reads what it saved before.
 set -eu
 package=$(cd "$(dirname "$0")/.." && pwd)
 work=$(mktemp -d)
@@ -35,7 +35,7 @@ END
 write_app "text: Text"
 stet accept
 
-vouch=$(grep '^stet accept src/main.stet ' "$package/README.md")
+vouch=$(grep '^stet accept src/main.stet ' "$package/docs/new-field.md")
 
 # Vouching for the package mustn't hide a change that would lose the app's own data.
 for fields in "text: Text, due: Text" "body: Text? = none"; do

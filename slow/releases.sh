@@ -8,11 +8,7 @@ trap 'rm -rf "$work"' EXIT
 cd "$work"
 
 mkdir programs
-awk '
-  /^```stet/ { code = ""; next }
-  /^```/ && code ~ /\nfn main\(/ { printf "%s", code > ("programs/readme_" ++count ".stet") }
-  { code = /^```/ ? "" : code $0 "\n" }
-' "$package/README.md"
+awk -v folder=programs -f "$package/test/programs.awk" "$package/README.md" "$package"/docs/*.md
 sed 's|^import itc|import clocks/itc|' "$package/slow/every_call.stet" > programs/every_call.stet
 
 export STET_CACHE="$work/cache"

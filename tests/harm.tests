@@ -1,4 +1,4 @@
-// What README.md warns of, and the way out that it gives.
+// What README.md and docs/recovery.md warn of, and the way out that they give.
 
 import itc { Diverged, Replica, Snapshot, Stamp, Update, Version, VersionAhead }
 import json
@@ -95,7 +95,7 @@ test "where an old copy has reused a key's version, each side keeps its own valu
   expect shown(restored) == "(2,1): title=z@(2,1)" and shown(phone) == "(2,1): title=b@(2,1)"
 }
 
-// This is README.md's way to replace a replica.
+// This is docs/recovery.md's way to replace a replica.
 fn replaced(old_copy: Replica<Text>, edit healthy: Replica<Text>) -> Replica<Text> {
   var fresh = healthy.fork()
   for key in old_copy.keys() {
