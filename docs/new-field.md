@@ -11,4 +11,7 @@ stet accept src/main.stet from_deps/clocks_itc/replica.Replica:same from_deps/cl
 
 If your saved types have snapshots or updates, add `from_deps/clocks_itc/replica.Snapshot:same` or `from_deps/clocks_itc/replica.Update:same` to that command. The errors give these words too, in case you added the package under another name.
 
-Each `:same` is your word that a type reads old data as it did, and nothing verifies it. **It's safe if the package hasn't changed since step 1, and every old value still reads as your new type,** because the package's checks only look at keys and versions. Stet still refuses a required field or a renamed one. If an error names one of your own types, mend that type, and don't vouch for it or use `:lost`. Stet also warns that the older app drops the new field, and ["Where the proofs stop"](../README.md#where-the-proofs-stop) says what that does to a sync.
+Each `:same` is your word that a type reads old data as it did, and nothing verifies it. **It's safe if the package hasn't changed since step 1, and every old value still reads as your new type,** because the package's checks only look at keys and versions. Stet still refuses a required field or a renamed one. If an error names one of your own types, mend that type, and don't vouch for it or use `:lost`.
+
+## Devices with the older app
+Stet also warns that the older app drops the new field. A device with that app drops it from the JSON that it reads, and passes the value on without it. Its version is the same, so no later sync brings the field back. A `json.Unknown` field in the older type prevents that.

@@ -11,7 +11,7 @@
 | `replica.write_over(key, value, versions)` | The same, but replaces only the key's values that have those versions. A version that matches none is ignored. |
 | `replica.delete(key)`, `replica.delete_only(key, versions)` | Remove all the key's values, or just those, and leave no marker. One that removes nothing isn't an event. |
 | `replica.snapshot()` | Returns a `Snapshot`: the replica's version and values, without its stamp. It can be copied and sent to anyone. |
-| `replica.merge(snapshot)` | Hears of all that the snapshot's maker had, including removals. It fails with `VersionAhead` if this replica is an old copy or the snapshot is false, where it can tell. It fails with [`Diverged`](recovery.md#two-seeds-old-copies-and-false-snapshots) if the snapshot has no news and yet would remove a value. |
+| `replica.merge(snapshot)` | Hears of all that the snapshot's maker had, including removals. It fails with `VersionAhead` if this replica is an old copy or the snapshot is false, where it can tell. It fails with [`Diverged`](recovery.md#when-a-replica-refuses-a-merge) if the snapshot has no news and yet would remove a value. |
 | `replica.update_since(version)` | Returns an `Update`, which is like a snapshot but leaves out each value whose version is before or equal to the given one. Any version will do. |
 | `replica.merge_update(update)` | Does what merging the whole snapshot would have, including failing with `VersionAhead` or `Diverged`. It fails with `MissingValues` if the update leaves out a value that this replica hasn't heard of. |
 | `replica.fork()` | Returns a replica for a new device, with the same values. |
@@ -57,9 +57,9 @@ An update since a version that its receiver has had can be late or repeated, lik
 phone.merge_update(update) catch MissingValues(_) { catch_up(edit phone, laptop) }
 ```
 
-An update still has the key and version of each value that it leaves out, since that's how its receiver tells those from the ones that were removed. So it saves little if your values are no bigger than their keys and versions.
+An update still has the key and version of each value that it leaves out, since that's how its receiver tells those from the ones that were removed. So it saves little if your values are no bigger than their keys and versions, as happens [among many devices](limits.md#how-much-an-update-saves).
 
 ## Resolving a conflict
-Values that were written unaware of each other stay side by side, even equal ones, and `conflicts()` lists their keys. `get` them, pick one or combine them, and pass that to `write_over` with the versions that you read, as above. To drop some and keep the rest, use `delete_only`. If two devices both resolve a conflict, their answers are a new one.
+Values that were written unaware of each other stay side by side, even equal ones, and `conflicts()` lists their keys. `get` them, pick one or combine them, and pass that to `write_over` with the versions that you read, as README.md's example does. To drop some and keep the rest, use `delete_only`. If two devices both resolve a conflict, their answers are a new one.
 
 Name versions in the same way whenever a merge can happen between reading a value and changing it, as when someone is editing. A plain `write` or `delete` would also remove whatever arrived meanwhile.

@@ -203,3 +203,20 @@ test "a restored backup that's replaced before it does anything loses no key" {
   expect laptop.keys().size == 53 and laptop.conflicts() == []
   expect shown(restored) == shown(laptop) and shown(tablet) == shown(laptop)
 }
+
+test "stamps keep growing if each new phone is forked from the last, and not from the laptop" {
+  is_from_the_last = each(true, false)
+  var laptop = Stamp.seed()
+  var phone = laptop.fork()
+  for _ in 0..1000 {
+    next = if is_from_the_last { phone.fork() } else { laptop.fork() }
+    laptop.join(phone)
+    phone = next
+    laptop.event()
+    phone.event()
+    laptop.observe(phone.version())
+    phone.observe(laptop.version())
+  }
+
+  expect "{laptop}".size == if is_from_the_last { 10_016 } else { 16 }
+}
