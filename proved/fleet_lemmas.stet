@@ -166,6 +166,7 @@ proof fn merging_holds_just(merged: Side, ours: Side, theirs: Side, edits: [Edit
       }
     }
   } by {
+    // What each side holds says what it has heard of this write, and of its removal.
     prove (value_at(ours.contents, key, version) == value)
       == is_live(ours.heard, edits, key, version, value)
     prove if value_at(theirs.contents, key, version) is some(other) {
